@@ -1,0 +1,48 @@
+// A part's design, and the count of its copies. Other modules can't write a Part's fields.
+import server/store
+import ./geometry { Footprint }
+
+pub const max_copies = 1_000
+pub const max_minutes = 30 * 24 * 60
+
+pub type Name = Text where is_name(it)
+pub type Copies = Int where 1 <= it <= max_copies
+pub type Count = Int where 0 <= it <= max_copies
+pub type Minutes = Int where 0 <= it <= max_minutes
+pub type PrintTime = Int where 1 <= it <= max_minutes  // In minutes.
+
+// No two designs ever have the same number, even if they're for different parts.
+pub type DesignId = distinct Int
+
+fn is_name(text: Str) -> Bool {
+  1 <= text.size <= 40 and text.bytes.all(c => c is 'a'..='z' | '0'..='9' | '-' | '_' | '.' | '+')
+}
+
+pub data PartName { assembly: Name, part: Name }
+
+pub PartName is Ordered
+
+pub fn PartName.text(self) -> Text { "{@assembly}/{@part}" }
+
+// What it takes to print one copy.
+pub data Design { footprint: Footprint, material: Name, minutes: PrintTime }
+
+// The counts are all of the current design.
+pub type Part {
+  pub readonly design_id: DesignId,
+  pub readonly design: Design,
+  pub readonly ordered: Copies,
+  pub readonly good: Count = 0,
+  pub readonly printing: Count = 0,
+  pub readonly waiting: Count,
+}
+  claim @good + @printing + @waiting == @ordered
+
+pub Part is store.Row
+
+pub fn Part.new(design_id: DesignId, design: Design, ordered: Copies) -> Part {
+  claim result.design_id == design_id and result.design == design
+  claim result.ordered == ordered and result.waiting == ordered
+
+  Part { design_id, design, ordered, waiting: ordered }
+}

@@ -1,0 +1,79 @@
+// Parses a line into a request. README.md describes the commands.
+import ./geometry { Footprint, Length }
+import ./parts { Copies, Design, Minutes, Name, PartName, PrintTime }
+import ./rejection { Rejection }
+
+pub type Request = command(Command)
+
+// A request that changes the spool.
+pub type Command = submit(name: PartName, design: Design, copies: Copies)
+
+pub table Verb | arguments: Str {
+  submit       | "assembly/part WIDTHxDEPTH material time copies"
+}
+
+pub fn Verb.usage(self) -> Text { "{@name.upper_ascii()} {@arguments}".trim_end() }
+
+// Case is ignored, so that a part in "PLA" is printed by a printer that has loaded "pla".
+pub fn parse(line: Str) -> Request {
+  lowered = line.lower_ascii()
+  words = lowered.words().list()
+  verb = Verb.from_name(words.first() else "") else fail Rejection.unknown
+  match (verb, words[1..]) {
+    (:submit, [name, size, material, time, copies]) => :command(
+      :submit(parse_part_name(name), parse_design(size, material, time), parse_copies(copies))
+    )
+    else => fail Rejection.usage(verb.usage())
+  }
+}
+
+fn parse_name(word: Str) -> Name {
+  Name.of(word) else fail Rejection.bad("a name of 1 to 40 letters, digits and - _ . +")
+}
+
+fn parse_part_name(word: Str) -> PartName {
+  (assembly, some(part)) = word.cut('/') else fail Rejection.bad("assembly/part")
+  PartName { assembly: parse_name(assembly), part: parse_name(part) }
+}
+
+fn parse_design(size: Str, material: Str, time: Str) -> Design {
+  footprint = parse_footprint(size)
+  minutes = PrintTime.of(parse_minutes(time)) else fail Rejection.bad("a time of at least 1m")
+  Design { footprint, material: parse_name(material), minutes }
+}
+
+fn parse_copies(word: Str) -> Copies {
+  read_copies(word) else fail Rejection.bad("1 to {parts.max_copies} copies")
+}
+
+fn read_copies(word: Str) -> Copies? { Copies.of(try word.parse_digits(10)) }
+
+fn parse_footprint(word: Str) -> Footprint {
+  read_footprint(word)
+    else fail Rejection.bad("a size such as 40x25, in whole mm from 1 to {geometry.max_length}")
+}
+
+fn read_footprint(word: Str) -> Footprint? {
+  (width, depth) = word.cut('x')
+  Footprint {
+    width: try Length.of(try width.parse_digits(10)),
+    depth: try Length.of(try (try depth).parse_digits(10)),
+  }
+}
+
+fn parse_minutes(word: Str) -> Minutes {
+  read_minutes(word)
+    else fail Rejection.bad("a time such as 45m, 2h or 1h30m, up to {parts.max_minutes / 60}h")
+}
+
+fn read_minutes(word: Str) -> Minutes? {
+  (hours, minutes) = match word.cut('h') {
+    (before, some("")) => (before, "0m")
+    (before, some(after)) => (before, after)
+    (whole, none) => ("0", whole)
+  }
+
+  whole_hours = try Minutes.of(try hours.parse_digits(10))
+  extra = try Minutes.of(try (try minutes.strip_suffix("m")).parse_digits(10))
+  Minutes.of(60 * whole_hours + extra)
+}

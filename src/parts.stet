@@ -20,8 +20,6 @@ fn is_name(text: Str) -> Bool {
 
 pub data PartName { assembly: Name, part: Name }
 
-pub PartName is Ordered
-
 pub fn PartName.text(self) -> Text { "{@assembly}/{@part}" }
 
 // What it takes to print one copy.

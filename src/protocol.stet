@@ -3,13 +3,20 @@ import ./geometry { Footprint, Length }
 import ./parts { Copies, Design, Minutes, Name, PartName, PrintTime }
 import ./rejection { Rejection }
 
-pub type Request = command(Command)
+pub type Request = query(Query) | command(Command)
+
+// A request that only reads.
+pub type Query = help | assemblies | ready | parts(assembly: Name)
 
 // A request that changes the spool.
 pub type Command = submit(name: PartName, design: Design, copies: Copies)
 
 pub table Verb | arguments: Str {
   submit       | "assembly/part WIDTHxDEPTH material time copies"
+  parts        | "assembly"
+  assemblies   | ""
+  ready        | ""
+  help         | ""
 }
 
 pub fn Verb.usage(self) -> Text { "{@name.upper_ascii()} {@arguments}".trim_end() }
@@ -23,6 +30,10 @@ pub fn parse(line: Str) -> Request {
     (:submit, [name, size, material, time, copies]) => :command(
       :submit(parse_part_name(name), parse_design(size, material, time), parse_copies(copies))
     )
+    (:parts, [assembly]) => :query(:parts(parse_name(assembly)))
+    (:assemblies, []) => :query(:assemblies)
+    (:ready, []) => :query(:ready)
+    (:help, []) => :query(:help)
     else => fail Rejection.usage(verb.usage())
   }
 }

@@ -1,16 +1,18 @@
 // Why a request was refused. The client gets "ERR", the case's name and an explanation.
 pub type Rejection =
   | unknown
-  | usage(Text)  // The words don't match the command's form, which this holds.
-  | bad(Text)    // An argument is malformed or out of range. This says what was expected.
+  | usage(Text)    // The words don't match the command's form, which this holds.
+  | bad(Text)      // An argument is malformed or out of range. This says what was expected.
+  | missing(Text)  // This says what kind of thing wasn't found.
   | exists
   | full
 
 pub fn Rejection.reply(self) -> Text {
   match self {
-    :unknown => "ERR unknown there's no such command"
+    :unknown => "ERR unknown there's no such command, and HELP lists them"
     :usage(form) => "ERR usage {form}"
     :bad(expected) => "ERR bad expected {expected}"
+    :missing(kind) => "ERR missing there's no such {kind}"
     :exists => "ERR exists that part has been submitted already"
     :full => "ERR full the spool has no room for more of those"
   }

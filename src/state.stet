@@ -2,13 +2,20 @@
 // so a method doesn't have to undo its earlier edits.
 import server/saved_state
 import server/store
-import ./parts { Copies, Design, DesignId, Part, PartName }
+import ./assemblies { Assembly, Member }
+import ./parts { Copies, Design, DesignId, Name, Part, PartName }
 import ./rejection { Rejection }
 
 pub const max_parts = 5_000
 
+// The assembly's name comes first, so that its parts are next to each other.
+type PartKey = (Name, Name)
+
+fn key_of(name: PartName) -> PartKey { (name.assembly, name.part) }
+fn name_of(key: PartKey) -> PartName { PartName { assembly: key.0, part: key.1 } }
+
 pub type State {
-  pub readonly parts: store.Table<PartName, Part> = store.Table(max_rows: max_parts),
+  parts: store.Table<PartKey, Part> = store.Table(max_rows: max_parts),
   designs_made: Int = 0,
 }
 
@@ -25,14 +32,38 @@ pub State is saved_state.Stored {
 // ## Parts
 
 pub fn State.submit(edit self, name: PartName, design: Design, copies: Copies) -> Part {
-  if @parts.has(name) { fail Rejection.exists }
+  if @parts.has(key_of(name)) { fail Rejection.exists }
   if @parts.size() >= max_parts { fail Rejection.full }
   part = Part(@new_design_id(), design, copies)
-  @parts.insert(name, part)
+  @parts.insert(key_of(name), part)
   part
 }
 
 fn State.new_design_id(edit self) -> DesignId {
   @designs_made += 1
   DesignId(@designs_made)
+}
+
+// ## Assemblies
+
+pub fn State.assembly(self, name: Name) -> Assembly {
+  members =
+    @parts.all().under(name).to_list().map(((key, part)) => Member { name: name_of(key), part })
+  if members.is_empty() { fail Rejection.missing("assembly") }
+  Assembly { name, members }
+}
+
+// Returns them in order of their names.
+pub fn State.assemblies(self) -> List<Assembly> {
+  var found = List<Assembly>()
+  for row in @parts.all() {
+    name = name_of(row.key())
+    if found.last()?.name != name.assembly {
+      found.push(Assembly { name: name.assembly, members: [] })
+    }
+
+    found[found.size - 1].members.push(Member { name, part: row.value() })
+  }
+
+  found
 }

@@ -6,6 +6,7 @@ import server/listener
 import server/rules
 import ./commands
 import ./protocol
+import ./queries
 import ./rejection { Rejection }
 import ./replies
 import ./state { database }
@@ -36,6 +37,7 @@ pub fn handle_connection(edit connection: listener.Connection) {
 
 fn respond(line: Str) -> List<Text> {
   match protocol.parse(line) {
+    :query(query) => queries.run(database.state(), query)
     :command(command) =>
       database.change(rules.no_caller(), (state, _) => commands.run(edit state, command))
   }

@@ -1,5 +1,6 @@
 // Runs requests against a plain State, with no network or disk.
 import server/saved_state
+import ./access { Caller }
 import ./commands
 import ./protocol
 import ./queries
@@ -8,10 +9,15 @@ import ./state { State }
 
 pub data Spool { state: State = State.new(), now: Moment = Moment.epoch() }
 
-// Returns the reply. As in the server, a change that's refused is discarded.
+// Sends a request from the student Ann, and returns the reply.
 pub fn Spool.send(edit self, line: Str) -> Text {
+  @send_as(Caller { role: :student, name: "ann" }, line)
+}
+
+// As in the server, a change that's refused is discarded.
+pub fn Spool.send_as(edit self, caller: Caller, line: Str) -> Text {
   var draft = copy @state
-  lines = respond(edit draft, line) catch reason { return reason.reply() }
+  lines = respond(edit draft, caller, line) catch reason { return reason.reply() }
 
   var tx = saved_state.fake_tx("", @now)
   saved_state.run_rules(@state, draft, edit tx)
@@ -31,9 +37,9 @@ pub fn spool_after(lines: [Str]) -> Spool {
   spool
 }
 
-fn respond(edit state: State, line: Str) -> List<Text> {
+fn respond(edit state: State, caller: Caller, line: Str) -> List<Text> {
   match protocol.parse(line) {
     :query(query) => queries.run(state, query)
-    :command(command) => commands.run(edit state, command)
+    :command(command) => commands.run(edit state, caller, command)
   }
 }

@@ -1,11 +1,32 @@
 // These tests run the real main on a simulated network, disk and clock.
 import tasks
-import server/scenarios { checkpoint, power_loss, send_sigterm, start, write_bytes }
+import server/scenarios { checkpoint, close, power_loss, send_sigterm, start, write_bytes }
 
 with scenarios
 
+const students: List<Text> = ["ann", "bo", "cy"]
+const printers: List<Text> = ["prusa", "ender", "voron"]
+
+fn token_of(name: Str) -> Text { "Made-Up-Token-For-{name}" }
+fn token_list(names: [Text]) -> Text { names.map(name => "{name}:{token_of(name)}").join(",") }
+
+// Starts the server. Each student and printer is logged in, on a connection with its own name.
 fn with_server(scenario: fn()) {
-  scenarios.run(main, settings: ["--listen", "127.0.0.1:8090"], scenario)
+  student_setting = "STUDENTS={token_list(students)}"
+  printer_setting = "PRINTERS={token_list(printers)}"
+  scenarios.run(
+    main,
+    settings: ["--listen", "127.0.0.1:8090", student_setting, printer_setting],
+    () => {
+      for name in students + printers { log_in(name) }
+      scenario()
+    },
+  )
+}
+
+fn log_in(name: Str) {
+  role = if students.has(name) { "student" } else { "printer" }
+  expect send(name, "LOGIN {role} {token_of(name)}") == "OK 1\n{role} {name}"
 }
 
 // Sends a request on the named connection, which stays open. Returns the reply, which is empty if
@@ -23,6 +44,8 @@ test "a submitted part survives a power failure" {
 
     power_loss()
     start([])
+    close("bo")
+    log_in("bo")
     expect send("bo", "SUBMIT arm/claw 40x30 pla 5m 2").starts_with("ERR exists")
   })
 }
@@ -31,7 +54,7 @@ test "when several students submit the same part at once, one succeeds" {
   with_server(() => {
     replies = simulate(
       only: [],
-      () => tasks.map_index(3, i => send("student-{i}", "SUBMIT arm/claw 40x30 pla 5m 2")),
+      () => tasks.map(students, name => send(name, "SUBMIT arm/claw 40x30 pla 5m 2")),
     )
     expect replies.count(reply => reply.starts_with("OK 1")) == 1
     expect replies.count(reply => reply.starts_with("ERR exists")) == 2
@@ -53,5 +76,39 @@ test "a shutdown doesn't wait for an idle client" {
     send_sigterm()
     expect since.exit_codes() == [0]
     expect checkpoint().at - since.at < 1000
+  })
+}
+
+test "a connection that doesn't begin with a good LOGIN is closed, and its lines aren't run" {
+  with_server(() => {
+    greeting: Text = each(
+      "READY",
+      "LOGIN student",
+      "LOGIN student wrong",
+      "LOGIN student {token_of("prusa")}",
+      "LOGIN printer {token_of("ann")}",
+    )
+    reply = write_bytes("stranger", "{greeting}\nSUBMIT arm/claw 40x30 pla 5m 2\n", 1s)
+    expect reply.bytes() == "ERR login begin with LOGIN, student or printer, and your token\n"
+    expect reply.is_closed()
+    expect send("ann", "ASSEMBLIES") == "OK 0"
+  })
+}
+
+test "a printer can't submit a part, and a typo doesn't end a connection" {
+  with_server(() => {
+    expect send("prusa", "SUBMIT arm/claw 40x30 pla 5m 2")
+      == "ERR forbidden only a student may do that"
+    expect send("prusa", "ASEMBLIES").starts_with("ERR unknown")
+    expect send("prusa", "assemblies\r") == "OK 0"
+  })
+}
+
+test "the server doesn't start with a shared token or a name that it can't print" {
+  scenarios.run(main, autostart: false, () => {
+    setting = each("STUDENTS=ann:a-token-that-is-shared", "STUDENTS=Ann Lee:a-token-of-her-own")
+    since = checkpoint()
+    start(["--listen", "127.0.0.1:8090", "PRINTERS=prusa:a-token-that-is-shared", setting])
+    expect since.exit_codes() == [2]
   })
 }

@@ -1,9 +1,10 @@
 // Why a request was refused. The client gets "ERR", the case's name and an explanation.
 pub type Rejection =
   | unknown
-  | usage(Text)    // The words don't match the command's form, which this holds.
-  | bad(Text)      // An argument is malformed or out of range. This says what was expected.
-  | missing(Text)  // This says what kind of thing wasn't found.
+  | usage(Text)      // The words don't match the command's form, which this holds.
+  | bad(Text)        // An argument is malformed or out of range. This says what was expected.
+  | missing(Text)    // This says what kind of thing wasn't found.
+  | forbidden(Text)  // This is the role that the command is for.
   | exists
   | full
 
@@ -13,6 +14,7 @@ pub fn Rejection.reply(self) -> Text {
     :usage(form) => "ERR usage {form}"
     :bad(expected) => "ERR bad expected {expected}"
     :missing(kind) => "ERR missing there's no such {kind}"
+    :forbidden(role) => "ERR forbidden only a {role} may do that"
     :exists => "ERR exists that part has been submitted already"
     :full => "ERR full the spool has no room for more of those"
   }

@@ -4,6 +4,7 @@ import net
 import tasks
 import server/listener
 import server/rules
+import ./access { Caller, Roster }
 import ./commands
 import ./protocol
 import ./queries
@@ -18,14 +19,17 @@ pub const options: listener.Options = listener.Options {
   shutdown_timeout: 4s,
 }
 
-pub fn handle_connection(edit connection: listener.Connection) {
+pub fn handle_connection(edit connection: listener.Connection, roster: Roster) {
+  // The client may be speaking another protocol, so nothing that follows a bad first line is read.
+  greeting = next_line(edit connection)
+  caller = roster.log_in(connection.socket, greeting)
+    else return connection.send("ERR login begin with LOGIN, student or printer, and your token\n")
+  connection.send("OK 1\n{caller.role.name} {caller.name}\n")
+
   loop {
-    connection.mark_idle()  // A shutdown doesn't wait for a connection that is between requests.
-    line = connection.read_line(max_line_size).utf8_lossy()
-    reply = replies.ok(respond(line)) catch e {
+    line = next_line(edit connection)
+    reply = replies.ok(respond(caller, line)) catch e {
       match e {
-        // The client may be speaking another protocol, so its later lines mustn't run as commands.
-        Rejection(:unknown) => return connection.send("{Rejection.unknown.reply()}\n")
         Rejection(reason) => reason.reply()
         error.Error(failure) => report_unsaved(failure)
       }
@@ -35,11 +39,16 @@ pub fn handle_connection(edit connection: listener.Connection) {
   }
 }
 
-fn respond(line: Str) -> List<Text> {
+fn next_line(edit connection: listener.Connection) -> Text {
+  connection.mark_idle()  // A shutdown doesn't wait for a connection that is between requests.
+  connection.read_line(max_line_size).utf8_lossy()
+}
+
+fn respond(caller: Caller, line: Str) -> List<Text> {
   match protocol.parse(line) {
     :query(query) => queries.run(database.state(), query)
     :command(command) =>
-      database.change(rules.no_caller(), (state, _) => commands.run(edit state, command))
+      database.change(rules.no_caller(), (state, _) => commands.run(edit state, caller, command))
   }
 }
 

@@ -1,22 +1,37 @@
 // Carries out the requests that change the spool.
-import ./access { Caller, Role }
+import ./access { Role }
+import ./context { Context }
 import ./protocol { Command }
 import ./rejection { Rejection }
 import ./replies
-import ./state { State }
+import ./state { State, Visit }
+import ./times { When }
 
 fn role_for(command: Command) -> Role {
   match command {
-    :submit(..) => :student
+    :submit(..) | :visit(_) | :cancel(_) => :student
   }
 }
 
 // Returns the lines of the reply.
-pub fn run(edit state: State, caller: Caller, command: Command) -> List<Text> {
+pub fn run(edit state: State, context: Context, command: Command) -> List<Text> {
   role = role_for(command)
-  if caller.role != role { fail Rejection.forbidden(role.name) }
+  if context.caller.role != role { fail Rejection.forbidden(role.name) }
 
   match command {
     :submit(name, design, copies) => [replies.part_line(name, state.submit(name, design, copies))]
+    :visit(when) => {
+      visit = visit_at(when, context)
+      state.plan_visit(visit, context.now)
+      [replies.visit_line(visit, context.zone)]
+    }
+    :cancel(when) => {
+      state.cancel_visit(visit_at(when, context))
+      []
+    }
   }
+}
+
+fn visit_at(when: When, context: Context) -> Visit {
+  Visit { at: when.moment(context.now, context.zone), student: context.caller.name }
 }

@@ -1,23 +1,32 @@
 // Runs requests against a plain State, with no network or disk.
+import time
+import zone
 import server/saved_state
 import ./access { Caller }
 import ./commands
+import ./context { Context }
+import ./parts { Name }
 import ./protocol
 import ./queries
 import ./replies
 import ./state { State }
 
-pub data Spool { state: State = State.new(), now: Moment = Moment.epoch() }
+// The club is in New York, where the tests begin at 15:00.
+const new_york = zone.parse_posix("EST5EDT,M3.2.0,M11.1.0") else panic("the rule is valid")
+const start = time.parse("2027-01-08T15:00:00-05:00") else panic("the time is valid")
+
+pub data Spool { state: State = State.new(), now: Moment = start }
+
+pub fn student(name: Name) -> Caller { Caller { role: :student, name } }
 
 // Sends a request from the student Ann, and returns the reply.
-pub fn Spool.send(edit self, line: Str) -> Text {
-  @send_as(Caller { role: :student, name: "ann" }, line)
-}
+pub fn Spool.send(edit self, line: Str) -> Text { @send_as(student("ann"), line) }
 
 // As in the server, a change that's refused is discarded.
 pub fn Spool.send_as(edit self, caller: Caller, line: Str) -> Text {
   var draft = copy @state
-  lines = respond(edit draft, caller, line) catch reason { return reason.reply() }
+  context = Context { caller, now: @now, zone: new_york }
+  lines = respond(edit draft, context, line) catch reason { return reason.reply() }
 
   var tx = saved_state.fake_tx("", @now)
   saved_state.run_rules(@state, draft, edit tx)
@@ -37,9 +46,9 @@ pub fn spool_after(lines: [Str]) -> Spool {
   spool
 }
 
-fn respond(edit state: State, caller: Caller, line: Str) -> List<Text> {
+fn respond(edit state: State, context: Context, line: Str) -> List<Text> {
   match protocol.parse(line) {
-    :query(query) => queries.run(state, query)
-    :command(command) => commands.run(edit state, caller, command)
+    :query(query) => queries.run(state, context, query)
+    :command(command) => commands.run(edit state, context, command)
   }
 }

@@ -2,20 +2,27 @@
 import ./geometry { Footprint, Length }
 import ./parts { Copies, Design, Minutes, Name, PartName, PrintTime }
 import ./rejection { Rejection }
+import ./times { When }
 
 pub type Request = query(Query) | command(Command)
 
 // A request that only reads.
-pub type Query = help | assemblies | ready | parts(assembly: Name)
+pub type Query = help | assemblies | ready | parts(assembly: Name) | visits
 
 // A request that changes the spool.
-pub type Command = submit(name: PartName, design: Design, copies: Copies)
+pub type Command =
+  | submit(name: PartName, design: Design, copies: Copies)
+  | visit(When)
+  | cancel(When)
 
 pub table Verb | arguments: Str {
   submit       | "assembly/part WIDTHxDEPTH material time copies"
   parts        | "assembly"
   assemblies   | ""
   ready        | ""
+  visit        | "when"
+  cancel       | "when"
+  visits       | ""
   help         | ""
 }
 
@@ -33,6 +40,9 @@ pub fn parse(line: Str) -> Request {
     (:parts, [assembly]) => :query(:parts(parse_name(assembly)))
     (:assemblies, []) => :query(:assemblies)
     (:ready, []) => :query(:ready)
+    (:visit, [when]) => :command(:visit(parse_when(when)))
+    (:cancel, [when]) => :command(:cancel(parse_when(when)))
+    (:visits, []) => :query(:visits)
     (:help, []) => :query(:help)
     else => fail Rejection.usage(verb.usage())
   }
@@ -87,4 +97,9 @@ fn read_minutes(word: Str) -> Minutes? {
   whole_hours = try Minutes.of(try hours.parse_digits(10))
   extra = try Minutes.of(try (try minutes.strip_suffix("m")).parse_digits(10))
   Minutes.of(60 * whole_hours + extra)
+}
+
+fn parse_when(word: Str) -> When {
+  if word.strip_prefix("+") is some(delay) { return :after(parse_minutes(delay)) }
+  times.read_date_and_time(word) else fail Rejection.bad("a time such as 2027-01-09T15:30 or +2h")
 }

@@ -1,10 +1,11 @@
 // Answers the requests that only read.
+import ./context { Context }
 import ./protocol { Query, Verb }
 import ./replies
 import ./state { State }
 
 // Returns the lines of the reply.
-pub fn run(state: State, query: Query) -> List<Text> {
+pub fn run(state: State, context: Context, query: Query) -> List<Text> {
   match query {
     :help => Verb.all.map(verb => verb.usage())
     :assemblies => state.assemblies().map(assembly => replies.assembly_line(assembly))
@@ -13,5 +14,6 @@ pub fn run(state: State, query: Query) -> List<Text> {
       .map(assembly => replies.assembly_line(assembly))
     :parts(name) =>
       state.assembly(name).members.map(member => replies.part_line(member.name, member.part))
+    :visits => state.visits_after(context.now).map(visit => replies.visit_line(visit, context.zone))
   }
 }

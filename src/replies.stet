@@ -1,7 +1,10 @@
 // The lines that replies are made of. Each has a kind, a name, and then fields written key=value.
+import zone { Zone }
 import ./assemblies { Assembly }
 import ./geometry { Footprint }
 import ./parts { Part, PartName }
+import ./state { Visit }
+import ./times
 
 // Every reply but an error says how many lines follow it.
 pub fn ok(lines: [Text]) -> Text {
@@ -22,6 +25,10 @@ pub fn assembly_line(assembly: Assembly) -> Text {
   "assembly {assembly.name} ready={yes_or_no(assembly.is_ready())}"
     + " ordered={all.sum(part => part.ordered)} good={all.sum(part => part.good)}"
     + " printing={all.sum(part => part.printing)} waiting={all.sum(part => part.waiting)}"
+}
+
+pub fn visit_line(visit: Visit, local: Zone) -> Text {
+  "visit {times.text(visit.at, local)} student={visit.student}"
 }
 
 fn yes_or_no(answer: Bool) -> Str {

@@ -7,6 +7,7 @@ import ./parts { Copies, Design, DesignId, Name, Part, PartName }
 import ./rejection { Rejection }
 
 pub const max_parts = 5_000
+pub const max_visits = 2_000
 
 // The assembly's name comes first, so that its parts are next to each other.
 type PartKey = (Name, Name)
@@ -14,8 +15,15 @@ type PartKey = (Name, Name)
 fn key_of(name: PartName) -> PartKey { (name.assembly, name.part) }
 fn name_of(key: PartKey) -> PartName { PartName { assembly: key.0, part: key.1 } }
 
+// A student's promise to be at the printers.
+pub data Visit { at: Moment, student: Name }
+
+// A visit's key says all that there is to know about it.
+data Planned {}
+
 pub type State {
   parts: store.Table<PartKey, Part> = store.Table(max_rows: max_parts),
+  visits: store.Table<(Moment, Name), Planned> = store.Table(max_rows: max_visits),
   designs_made: Int = 0,
 }
 
@@ -66,4 +74,26 @@ pub fn State.assemblies(self) -> List<Assembly> {
   }
 
   found
+}
+
+// ## Visits
+
+pub fn State.plan_visit(edit self, visit: Visit, now: Moment) {
+  if visit.at <= now { fail Rejection.past }
+  for key in @visits.all().through(now).keys() { @visits.remove(key) }
+
+  key = (visit.at, visit.student)
+  if @visits.size() >= max_visits and not @visits.has(key) { fail Rejection.full }
+  @visits.put(key, Planned {})
+}
+
+pub fn State.cancel_visit(edit self, visit: Visit) {
+  key = (visit.at, visit.student)
+  if not @visits.has(key) { fail Rejection.missing("visit of yours") }
+  @visits.remove(key)
+}
+
+// Returns them earliest first.
+pub fn State.visits_after(self, now: Moment) -> List<Visit> {
+  @visits.all().after(now).keys().map(((at, student)) => Visit { at, student })
 }

@@ -2,10 +2,12 @@
 import error
 import net
 import tasks
+import zone { Zone }
 import server/listener
 import server/rules
 import ./access { Caller, Roster }
 import ./commands
+import ./context { Context }
 import ./protocol
 import ./queries
 import ./rejection { Rejection }
@@ -19,7 +21,7 @@ pub const options: listener.Options = listener.Options {
   shutdown_timeout: 4s,
 }
 
-pub fn handle_connection(edit connection: listener.Connection, roster: Roster) {
+pub fn handle_connection(edit connection: listener.Connection, roster: Roster, local: Zone) {
   // The client may be speaking another protocol, so nothing that follows a bad first line is read.
   greeting = next_line(edit connection)
   caller = roster.log_in(connection.socket, greeting)
@@ -28,7 +30,7 @@ pub fn handle_connection(edit connection: listener.Connection, roster: Roster) {
 
   loop {
     line = next_line(edit connection)
-    reply = replies.ok(respond(caller, line)) catch e {
+    reply = replies.ok(respond(caller, local, line)) catch e {
       match e {
         Rejection(reason) => reason.reply()
         error.Error(failure) => report_unsaved(failure)
@@ -44,11 +46,13 @@ fn next_line(edit connection: listener.Connection) -> Text {
   connection.read_line(max_line_size).utf8_lossy()
 }
 
-fn respond(caller: Caller, line: Str) -> List<Text> {
+fn respond(caller: Caller, local: Zone, line: Str) -> List<Text> {
   match protocol.parse(line) {
-    :query(query) => queries.run(database.state(), query)
-    :command(command) =>
-      database.change(rules.no_caller(), (state, _) => commands.run(edit state, caller, command))
+    :query(query) =>
+      queries.run(database.state(), Context { caller, now: Clock.now(), zone: local }, query)
+    :command(command) => database.change(rules.no_caller(), (state, tx) => {
+      commands.run(edit state, Context { caller, now: tx.now, zone: local }, command)
+    })
   }
 }
 

@@ -1,0 +1,5 @@
+import zone { Zone }
+import ./access { Caller }
+
+// What a request depends on, apart from its words and the saved data.
+pub data Context { caller: Caller, now: Moment, zone: Zone }

@@ -1,0 +1,111 @@
+// Packs rectangles onto a plate by the "maximal rectangles" method. A layout keeps a list of every
+// largest empty rectangle, and those may overlap. A piece goes in a corner of the one that it fits
+// most snugly, and each one that it touches is replaced by the strips that are left around it.
+import ./geometry { are_apart, Distance, Footprint, has_size, is_within_margins, Plate, Rect }
+
+pub type Layout { pub readonly plate: Plate, pub readonly placed: List<Rect>, spaces: List<Rect> }
+  claim every rect in @placed { is_within_margins(rect, @plate) }
+  claim every i in 0..@placed.size {
+    every j in 0..i { are_apart(@placed[i], @placed[j], @plate.gap) }
+  }
+  claim every space in @spaces { is_free(space, @plate, @placed) }
+
+spec fn is_free(space: Rect, plate: Plate, placed: [Rect]) -> Bool {
+  is_within_margins(space, plate) and every rect in placed { are_apart(space, rect, plate.gap) }
+}
+
+pub fn Layout.new(plate: Plate) -> Layout {
+  claim result.plate == plate and result.placed.is_empty()
+
+  var spaces = List<Rect>()
+  (right, back) = (plate.size.width - plate.margin, plate.size.depth - plate.margin)
+  if plate.margin < right and plate.margin < back {
+    spaces.push(Rect { left: plate.margin, right, front: plate.margin, back })
+  }
+
+  Layout { plate, placed: [], spaces }
+}
+
+// Adds a piece, turned by 90 degrees if that's a better fit. Returns none if there's no room.
+pub fn Layout.place(edit self, size: Footprint) -> Rect? {
+  claim @plate == old @plate
+  claim match result {
+    some(rect) => has_size(rect, size) and @placed == old @placed + [rect]
+    none => @placed == old @placed
+  }
+
+  rect = try @best_spot(size)
+  @spaces = spaces_around(@spaces, rect, @plate.gap)
+  @placed.push(rect)
+  rect
+}
+
+fn Layout.best_spot(self, size: Footprint) -> Rect? {
+  claim if result is some(rect) { has_size(rect, size) and is_free(rect, @plate, @placed) }
+
+  var best: Rect? = none, least_slack = (0, 0)
+  for space in @spaces {
+    for way in [size, size.turned()] {
+      spare_width = space.right - space.left - way.width
+      spare_depth = space.back - space.front - way.depth
+      if spare_width < 0 or spare_depth < 0 { continue }
+
+      slack = (min(spare_width, spare_depth), max(spare_width, spare_depth))
+      if best is none or slack < least_slack {
+        best = Rect { ..space, right: space.left + way.width, back: space.front + way.depth }
+        least_slack = slack
+      }
+    }
+  }
+
+  best
+}
+
+// Returns the largest empty rectangles that are left once `taken` is filled.
+fn spaces_around(spaces: [Rect], taken: Rect, gap: Distance) -> List<Rect> {
+  claim every left_over in result {
+    are_apart(left_over, taken, gap) and any space in spaces { contains(space, left_over) }
+  }
+
+  var untouched = List<Rect>(), strips = List<Rect>()
+  for space in spaces {
+    if is_clear_of(space, taken, gap) {
+      untouched.push(space)
+      continue
+    }
+
+    for strip in strips_around(space, taken, gap) {
+      if strips.any(other => contains(other, strip)) { continue }
+      strips.retain(other => not contains(strip, other))
+      strips.push(strip)
+    }
+  }
+
+  strips.retain(strip => not untouched.any(space => contains(space, strip)))
+  untouched + strips
+}
+
+// Returns the parts of a space that lie beyond each side of a rectangle which reaches into it.
+fn strips_around(space: Rect, taken: Rect, gap: Distance) -> List<Rect> {
+  require not is_clear_of(space, taken, gap)
+  claim every strip in result { contains(space, strip) and are_apart(strip, taken, gap) }
+
+  var strips = List<Rect>()
+  if space.left < taken.left - gap { strips.push(Rect { ..space, right: taken.left - gap }) }
+  if taken.right + gap < space.right { strips.push(Rect { ..space, left: taken.right + gap }) }
+  if space.front < taken.front - gap { strips.push(Rect { ..space, back: taken.front - gap }) }
+  if taken.back + gap < space.back { strips.push(Rect { ..space, front: taken.back + gap }) }
+  strips
+}
+
+fn is_clear_of(space: Rect, taken: Rect, gap: Distance) -> Bool {
+  max(space.left - taken.right, taken.left - space.right) >= gap
+    or max(space.front - taken.back, taken.front - space.back) >= gap
+}
+
+fn contains(outer: Rect, inner: Rect) -> Bool {
+  outer.left <= inner.left
+    and inner.right <= outer.right
+    and outer.front <= inner.front
+    and inner.back <= outer.back
+}

@@ -1,0 +1,99 @@
+// A bed is one printer's load of pieces. Only this module can make or change one, so the claims on
+// Bed hold for every bed that's saved or sent.
+import server/store
+import ./assemblies { Member }
+import ./geometry { are_apart, has_size, is_within_margins, Plate, Rect }
+import ./packing { Layout }
+import ./parts { Design, DesignId, Minutes, Name, PartName }
+
+pub const max_pieces = 500
+
+pub type BedId = distinct Int
+
+// What a printer reports when it calls in.
+pub data Setup { plate: Plate, warm_up: Minutes, material: Name }
+
+// One copy of a part. It keeps the design that it was printed from, which may be superseded later.
+pub data Piece { name: PartName, design_id: DesignId, design: Design, rect: Rect }
+
+pub type Bed {
+  pub readonly id: BedId,
+  pub readonly setup: Setup,
+  pub readonly start: Moment,
+  pub readonly unload: Moment,  // The visit that it's planned for.
+  pub readonly pieces: List<Piece>,
+}
+  claim 1 <= @pieces.size <= max_pieces
+  claim every piece in @pieces { has_size(piece.rect, piece.design.footprint) }
+  claim every piece in @pieces { is_within_margins(piece.rect, @setup.plate) }
+  // allow(slow-guard): a bed has at most 500 pieces, and is read only from our own files
+  claim every i in 0..@pieces.size {
+    every j in 0..i {
+      are_apart(@pieces[i].rect, @pieces[j].rect, @setup.plate.gap)
+    }
+  }
+  claim every piece in @pieces { piece.design.material == @setup.material }
+  claim (@setup.warm_up + @pieces.sum(piece => piece.design.minutes)) * 60_000_000
+    <= @unload.micros() - @start.micros()
+
+pub Bed is store.Row
+
+// A printer has one nozzle, so its pieces' times add up.
+pub fn Bed.finish(self) -> Moment {
+  claim @start < result <= @unload
+
+  @start + 1m * (@setup.warm_up + @pieces.sum(piece => piece.design.minutes))
+}
+
+// ## Filling a bed
+
+// A bed that's still being filled.
+pub type Draft {
+  pub readonly setup: Setup,
+  pub readonly start: Moment,
+  pub readonly unload: Moment,
+  pub readonly pieces: List<Piece> = [],
+  pub readonly minutes_left: Int,  // This is negative if there's no time even to warm up.
+  layout: Layout,
+}
+  claim @pieces.size <= max_pieces
+  claim @layout.plate == @setup.plate and @layout.placed.size == @pieces.size
+  claim every i, piece in @pieces { piece.rect == @layout.placed[i] }
+  claim every piece in @pieces { has_size(piece.rect, piece.design.footprint) }
+  claim every piece in @pieces { piece.design.material == @setup.material }
+  claim @pieces.is_empty() or @minutes_left >= 0
+  claim (@setup.warm_up + @pieces.sum(piece => piece.design.minutes) + @minutes_left) * 60_000_000
+    <= @unload.micros() - @start.micros()
+
+pub fn Draft.new(setup: Setup, start: Moment, unload: Moment) -> Draft {
+  claim result.setup == setup and result.start == start and result.unload == unload
+  claim result.pieces.is_empty()
+
+  minutes = (unload.micros() - start.micros()).floor_div(60_000_000)
+  Draft { setup, start, unload, minutes_left: minutes - setup.warm_up, layout: Layout(setup.plate) }
+}
+
+// Adds one copy of a part's current design. Returns false if it's of another material, or if there
+// isn't the time or the room for it.
+pub fn Draft.add(edit self, member: Member) -> Bool {
+  claim @setup == old @setup and @start == old @start and @unload == old @unload
+
+  design = member.part.design
+  if design.material != @setup.material { return false }
+  if design.minutes > @minutes_left or @pieces.size == max_pieces { return false }
+  rect = @layout.place(design.footprint) else return false
+  @pieces.push(Piece { name: member.name, design_id: member.part.design_id, design, rect })
+  @minutes_left -= design.minutes
+  true
+}
+
+// Returns none if it's empty.
+pub fn Draft.to_bed(self, id: BedId) -> Bed? {
+  claim (result is none) == @pieces.is_empty()
+  claim if result is some(bed) {
+    bed.setup == @setup and bed.start == @start and bed.unload == @unload and bed.pieces == @pieces
+  }
+
+  if @pieces.is_empty() { return none }
+  Bed { id, setup: @setup, start: @start, unload: @unload, pieces: @pieces }
+}

@@ -4,7 +4,7 @@ import server/store
 import ./assemblies { Member }
 import ./geometry { are_apart, has_size, is_within_margins, Plate, Rect }
 import ./packing { Layout }
-import ./parts { Design, DesignId, Minutes, Name, PartName }
+import ./parts { Design, DesignId, Minutes, Name, PartName, Verdict }
 
 pub const max_pieces = 500
 
@@ -14,7 +14,13 @@ pub type BedId = distinct Int
 pub data Setup { plate: Plate, warm_up: Minutes, material: Name }
 
 // One copy of a part. It keeps the design that it was printed from, which may be superseded later.
-pub data Piece { name: PartName, design_id: DesignId, design: Design, rect: Rect }
+pub data Piece {
+  name: PartName,
+  design_id: DesignId,
+  design: Design,
+  rect: Rect,
+  verdict: Verdict? = none,  // It counts as printing until a student gives one.
+}
 
 pub type Bed {
   pub readonly id: BedId,
@@ -44,6 +50,8 @@ pub fn Bed.finish(self) -> Moment {
 
   @start + 1m * (@setup.warm_up + @pieces.sum(piece => piece.design.minutes))
 }
+
+pub fn Bed.is_unloaded(self) -> Bool { @pieces.all(piece => piece.verdict is not none) }
 
 // ## Filling a bed
 

@@ -10,6 +10,7 @@ import ./times { When }
 fn role_for(command: Command) -> Role {
   match command {
     :submit(..) | :visit(_) | :cancel(_) => :student
+    :call(_) => :printer
   }
 }
 
@@ -28,6 +29,10 @@ pub fn run(edit state: State, context: Context, command: Command) -> List<Text> 
     :cancel(when) => {
       state.cancel_visit(visit_at(when, context))
       []
+    }
+    :call(setup) => {
+      printer = context.caller.name
+      replies.assignment_lines(printer, state.call_in(printer, setup, context.now), context.zone)
     }
   }
 }

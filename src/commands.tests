@@ -1,4 +1,4 @@
-import ./helpers { spool_after, student }
+import ./helpers { printer, spool_after, student }
 
 // ## Visits
 
@@ -53,4 +53,48 @@ test "visits that have passed don't count toward the quota" {
 
   spool.now += 1m
   spool.run(["VISIT +700h"])
+}
+
+// ## Calling in
+
+test "a printer is given a bed for the next visit, and can ask for it again" {
+  var spool = spool_after([
+    "SUBMIT arm/beam 210x40 PLA 1h 1",
+    "SUBMIT arm/claw 30x167 pla 45m 3",
+    "VISIT +24h",
+    "VISIT +3h",
+  ])
+  bed = """
+    OK 4
+    bed 1 printer=prusa material=pla start=2027-01-08T15:00:00-05:00 finish=2027-01-08T17:40:00-05:00 unload=2027-01-08T18:00:00-05:00
+    piece 1 part=arm/beam design=1 at=5,5 size=210x40 turned=no state=printing
+    piece 2 part=arm/claw design=2 at=5,48 size=30x167 turned=no state=printing
+    piece 3 part=arm/claw design=2 at=38,48 size=30x167 turned=no state=printing
+    """
+  expect spool.call("prusa", "Pla") == bed
+  expect spool.call("prusa") == "OK 1\nidle prusa reason=not-unloaded bed=1"
+  expect spool.send_as(printer("prusa"), "BED prusa") == bed
+  expect spool.send("ASSEMBLIES")
+    == "OK 1\nassembly arm ready=no ordered=4 good=0 printing=3 waiting=1"
+
+  expect spool.send_as(printer("ender"), "CALL 180x40 5 3 0m pla")
+    .ends_with("\npiece 1 part=arm/claw design=2 at=5,5 size=167x30 turned=yes state=printing")
+}
+
+test "a printer is told why it has to stay idle" {
+  var spool = spool_after(["SUBMIT arm/claw 40x30 pla 2h 1"])
+  expect spool.call("prusa") == "OK 1\nidle prusa reason=no-visit"
+
+  spool.run(["VISIT +1h", "VISIT +9h"])
+  expect spool.call("prusa")
+    == "OK 1\nidle prusa reason=nothing-fits visit=2027-01-08T16:00:00-05:00"
+  expect spool.send("BED prusa").starts_with("ERR missing")
+
+  spool.now += 1h
+  expect spool.call("prusa").contains("unload=2027-01-09T00:00:00-05:00")
+}
+
+test "a student can't call in as a printer" {
+  var spool = spool_after([])
+  expect spool.send("CALL 220x220 5 3 10m pla") == "ERR forbidden only a printer may do that"
 }

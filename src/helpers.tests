@@ -17,7 +17,13 @@ const start = time.parse("2027-01-08T15:00:00-05:00") else panic("the time is va
 
 pub data Spool { state: State = State.new(), now: Moment = start }
 
+pub fn printer(name: Name) -> Caller { Caller { role: :printer, name } }
 pub fn student(name: Name) -> Caller { Caller { role: :student, name } }
+
+// Calls in from a printer with a 220 mm square plate, which takes 10 minutes to warm up.
+pub fn Spool.call(edit self, name: Name, material: Str = "pla") -> Text {
+  @send_as(printer(name), "CALL 220x220 5 3 10m {material}")
+}
 
 // Sends a request from the student Ann, and returns the reply.
 pub fn Spool.send(edit self, line: Str) -> Text { @send_as(student("ann"), line) }

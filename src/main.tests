@@ -112,3 +112,17 @@ test "the server doesn't start with a shared token or a name that it can't print
     expect since.exit_codes() == [2]
   })
 }
+
+test "printers that call at once never share a copy" {
+  with_server(() => {
+    for request in ["SUBMIT arm/plate 200x200 pla 1h 2", "VISIT +9h"] {
+      expect send("ann", request).starts_with("OK")
+    }
+
+    replies =
+      simulate(only: [], () => tasks.map(printers, name => send(name, "CALL 220x220 5 3 10m pla")))
+    expect replies.count(reply => reply.starts_with("OK 2\nbed")) == 2
+    expect replies.count(reply => reply.contains("reason=nothing-fits")) == 1
+    expect send("ann", "PARTS arm").ends_with("ordered=2 good=0 printing=2 waiting=0")
+  })
+}

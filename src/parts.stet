@@ -22,6 +22,8 @@ pub data PartName { assembly: Name, part: Name }
 
 pub fn PartName.text(self) -> Text { "{@assembly}/{@part}" }
 
+pub type Verdict = good | failed
+
 // What it takes to print one copy.
 pub data Design { footprint: Footprint, material: Name, minutes: PrintTime }
 
@@ -43,4 +45,13 @@ pub fn Part.new(design_id: DesignId, design: Design, ordered: Copies) -> Part {
   claim result.ordered == ordered and result.waiting == ordered
 
   Part { design_id, design, ordered, waiting: ordered }
+}
+
+pub fn Part.start_copy(edit self) {
+  require @waiting > 0
+  claim @printing == old @printing + 1 and @good == old @good and @ordered == old @ordered
+  claim @design_id == old @design_id and @design == old @design
+
+  @waiting -= 1
+  @printing += 1
 }

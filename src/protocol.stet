@@ -1,5 +1,6 @@
 // Parses a line into a request. README.md describes the commands.
-import ./geometry { Footprint, Length }
+import ./beds { Setup }
+import ./geometry { Distance, Footprint, Length, Plate }
 import ./parts { Copies, Design, Minutes, Name, PartName, PrintTime }
 import ./rejection { Rejection }
 import ./times { When }
@@ -7,13 +8,14 @@ import ./times { When }
 pub type Request = query(Query) | command(Command)
 
 // A request that only reads.
-pub type Query = help | assemblies | ready | parts(assembly: Name) | visits
+pub type Query = help | assemblies | ready | parts(assembly: Name) | visits | bed(printer: Name)
 
 // A request that changes the spool.
 pub type Command =
   | submit(name: PartName, design: Design, copies: Copies)
   | visit(When)
   | cancel(When)
+  | call(Setup)
 
 pub table Verb | arguments: Str {
   submit       | "assembly/part WIDTHxDEPTH material time copies"
@@ -23,6 +25,8 @@ pub table Verb | arguments: Str {
   visit        | "when"
   cancel       | "when"
   visits       | ""
+  call         | "WIDTHxDEPTH margin gap warm-up material"
+  bed          | "printer"
   help         | ""
 }
 
@@ -43,6 +47,12 @@ pub fn parse(line: Str) -> Request {
     (:visit, [when]) => :command(:visit(parse_when(when)))
     (:cancel, [when]) => :command(:cancel(parse_when(when)))
     (:visits, []) => :query(:visits)
+    (:call, [size, margin, gap, warm_up, material]) => :command(:call(Setup {
+      plate: parse_plate(size, margin, gap),
+      warm_up: parse_minutes(warm_up),
+      material: parse_name(material),
+    }))
+    (:bed, [printer]) => :query(:bed(parse_name(printer)))
     (:help, []) => :query(:help)
     else => fail Rejection.usage(verb.usage())
   }
@@ -81,6 +91,16 @@ fn read_footprint(word: Str) -> Footprint? {
     depth: try Length.of(try (try depth).parse_digits(10)),
   }
 }
+
+fn parse_plate(size: Str, margin: Str, gap: Str) -> Plate {
+  Plate { size: parse_footprint(size), margin: parse_distance(margin), gap: parse_distance(gap) }
+}
+
+fn parse_distance(word: Str) -> Distance {
+  read_distance(word) else fail Rejection.bad("whole mm from 0 to {geometry.max_length}")
+}
+
+fn read_distance(word: Str) -> Distance? { Distance.of(try word.parse_digits(10)) }
 
 fn parse_minutes(word: Str) -> Minutes {
   read_minutes(word)

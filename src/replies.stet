@@ -1,9 +1,10 @@
 // The lines that replies are made of. Each has a kind, a name, and then fields written key=value.
 import zone { Zone }
 import ./assemblies { Assembly }
+import ./beds { Bed, Piece }
 import ./geometry { Footprint }
-import ./parts { Part, PartName }
-import ./state { Visit }
+import ./parts { Name, Part, PartName }
+import ./state { Assignment, Visit }
 import ./times
 
 // Every reply but an error says how many lines follow it.
@@ -29,6 +30,32 @@ pub fn assembly_line(assembly: Assembly) -> Text {
 
 pub fn visit_line(visit: Visit, local: Zone) -> Text {
   "visit {times.text(visit.at, local)} student={visit.student}"
+}
+
+pub fn assignment_lines(printer: Name, assignment: Assignment, local: Zone) -> List<Text> {
+  match assignment {
+    :print(bed) => bed_lines(printer, bed, local)
+    :not_unloaded(id) => ["idle {printer} reason=not-unloaded bed={id}"]
+    :no_visit => ["idle {printer} reason=no-visit"]
+    :nothing_fits(visit) => ["idle {printer} reason=nothing-fits visit={times.text(visit, local)}"]
+  }
+}
+
+pub fn bed_lines(printer: Name, bed: Bed, local: Zone) -> List<Text> {
+  var lines: List<Text> = [
+    "bed {bed.id} printer={printer} material={bed.setup.material}"
+      + " start={times.text(bed.start, local)} finish={times.text(bed.finish(), local)}"
+      + " unload={times.text(bed.unload, local)}",
+  ]
+  for index, piece in bed.pieces { lines.push(piece_line(index + 1, piece)) }
+  lines
+}
+
+fn piece_line(number: Int, piece: Piece) -> Text {
+  size = piece.rect.size()
+  "piece {number} part={piece.name.text()} design={piece.design_id}"
+    + " at={piece.rect.left},{piece.rect.front} size={size_text(size)}"
+    + " turned={yes_or_no(size != piece.design.footprint)} state={piece.verdict?.name else "printing"}"
 }
 
 fn yes_or_no(answer: Bool) -> Str {

@@ -1,9 +1,13 @@
 // The saved data, and the changes that can be made to it. A change that fails is discarded whole,
 // so a method doesn't have to undo its earlier edits.
+part bookkeeping
+
 import server/saved_state
 import server/store
 import ./assemblies { Assembly, Member }
+import ./beds { Bed, BedId, Draft, Piece, Setup }
 import ./parts { Copies, Design, DesignId, Name, Part, PartName }
+import ./planner
 import ./rejection { Rejection }
 
 pub const max_parts = 5_000
@@ -24,7 +28,9 @@ data Planned {}
 pub type State {
   parts: store.Table<PartKey, Part> = store.Table(max_rows: max_parts),
   visits: store.Table<(Moment, Name), Planned> = store.Table(max_rows: max_visits),
+  beds: store.Table<Name, Bed> = store.Table(),  // Each printer's latest, by the printer's name.
   designs_made: Int = 0,
+  beds_made: Int = 0,
 }
 
 pub State is store.Tables
@@ -32,10 +38,6 @@ pub State is store.Tables
 pub const database = saved_state.Database<State>.new()
 
 pub fn State.new() -> State { State {} }
-
-pub State is saved_state.Stored {
-  fn rules(_before: State, _after: State, edit _tx: saved_state.Tx) {}
-}
 
 // ## Parts
 
@@ -96,4 +98,42 @@ pub fn State.cancel_visit(edit self, visit: Visit) {
 // Returns them earliest first.
 pub fn State.visits_after(self, now: Moment) -> List<Visit> {
   @visits.all().after(now).keys().map(((at, student)) => Visit { at, student })
+}
+
+fn State.next_visit(self, now: Moment) -> Moment? { @visits_after(now).first()?.at }
+
+// ## Printers
+
+// What a printer is told when it calls in.
+pub type Assignment = print(Bed) | not_unloaded(BedId) | no_visit | nothing_fits(next_visit: Moment)
+
+pub fn State.call_in(edit self, printer: Name, setup: Setup, now: Moment) -> Assignment {
+  // The bed is for the plate and the material that the printer reported, and for the next visit.
+  claim if result is :print(bed) {
+    bed.setup == setup and bed.start == now and (old self).next_visit(now) == bed.unload
+  }
+
+  claim if (old @beds).row(printer) is some(bed) and not bed.is_unloaded() {
+    result is :not_unloaded(_) and identical(@beds, old @beds) and identical(@parts, old @parts)
+  }
+
+  if @beds.get(printer) is some(last) and not last.is_unloaded() { return :not_unloaded(last.id) }
+  unload = @next_visit(now) else return :no_visit
+
+  var draft = Draft(setup, now, unload)
+  planner.fill(edit draft, @assemblies())
+  bed = draft.to_bed(BedId(@beds_made + 1)) else return :nothing_fits(unload)
+
+  for piece in bed.pieces {
+    is_found = @parts.update(key_of(piece.name), part => part.start_copy())
+    if not is_found { panic("the planner only places the parts that it's given") }
+  }
+
+  @beds_made += 1
+  @beds.put(printer, bed)
+  :print(bed)
+}
+
+pub fn State.bed_of(self, printer: Name) -> Bed {
+  @beds.get(printer) else fail Rejection.missing("bed")
 }

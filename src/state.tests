@@ -1,0 +1,30 @@
+// These tests break each rule in bookkeeping.stet on purpose, which the commands never do.
+import ./helpers { spool_after }
+
+const claw: PartKey = ("arm", "claw")
+
+// Returns whether the rules allow this edit, when two of three claws are on the Prusa's bed.
+fn is_allowed(make_edit: fn(edit State)) -> Bool {
+  var spool = spool_after(["SUBMIT arm/claw 40x30 pla 1h 3", "VISIT +3h"])
+  _ = spool.call("prusa")
+
+  var after = copy spool.state, tx = saved_state.fake_tx("", spool.now)
+  make_edit(edit after)
+  saved_state.run_rules(spool.state, after, edit tx)
+  tx.broken_rule is none
+}
+
+test "a copy can't be printing without a piece, or have two" {
+  expect is_allowed(_ => {})
+  expect not is_allowed(state => { _ = state.parts.update(claw, part => part.start_copy()) })
+  expect not is_allowed(state => {
+    state.beds.put("ender", state.beds.get("prusa") else panic("it has a bed"))
+  })
+}
+
+test "a bed can't go before it's unloaded" {
+  expect not is_allowed(state => {
+    state.parts.remove(claw)
+    state.beds.remove("prusa")
+  })
+}

@@ -5,6 +5,7 @@ import ./assemblies { Member }
 import ./geometry { are_apart, has_size, is_within_margins, Plate, Rect }
 import ./packing { Layout }
 import ./parts { Design, DesignId, Minutes, Name, PartName, Verdict }
+import ./rejection { Rejection }
 
 pub const max_pieces = 500
 
@@ -52,6 +53,42 @@ pub fn Bed.finish(self) -> Moment {
 }
 
 pub fn Bed.is_unloaded(self) -> Bool { @pieces.all(piece => piece.verdict is not none) }
+
+// Returns false if the piece already had this verdict, so that a repeat isn't counted twice.
+pub fn Bed.acknowledge(edit self, index: Size, verdict: Verdict) -> Bool {
+  require index < @pieces.size
+  claim @id == old @id and @pieces.size == old @pieces.size
+  claim fails == ((old @pieces)[index].verdict is some(earlier) and earlier != verdict)
+  claim if succeeds {
+    result == ((old @pieces)[index].verdict is none) and @pieces[index].verdict == verdict
+  }
+
+  if @pieces[index].verdict is some(earlier) {
+    if earlier != verdict { fail Rejection.settled(index + 1, earlier.name) }
+    return false
+  }
+
+  @pieces[index].verdict = verdict
+  true
+}
+
+// Pieces are numbered from 1. `rest` is those that haven't been acknowledged.
+pub type Selection = numbered(List<Int>) | rest
+
+pub fn Bed.indexes_of(self, selection: Selection) -> List<Size> {
+  var indexes = List<Size>()
+  match selection {
+    :numbered(numbers) => for number in numbers {
+      if not 1 <= number <= @pieces.size { fail Rejection.missing("piece") }
+      indexes.push_unique(number - 1)
+    }
+    :rest => for index, piece in @pieces {
+      if piece.verdict is none { indexes.push(index) }
+    }
+  }
+
+  indexes
+}
 
 // ## Filling a bed
 

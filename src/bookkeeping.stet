@@ -12,15 +12,12 @@ pub State is saved_state.Stored {
     tx.guard_rule("a bed stays until all of its pieces are acknowledged", beds_were_unloaded)
 
     tx.guard_rule("the printing copies are those on the beds", printing_matches_beds(before, after))
+    tx.guard_rule("each good copy was a good piece of that design", good_was_printed(before, after))
   }
 }
 
 fn printing_matches_beds(before: State, after: State) -> Bool {
-  var on_beds = Map<DesignId, Int>()
-  for piece in after.all_pieces() {
-    if piece.verdict is none { on_beds.increment(piece.design_id) }
-  }
-
+  on_beds = count_by_design(after.all_pieces().filter(piece => piece.verdict is none))
   matches = after.parts.all_changes(before.parts, (_, _, later) => {
     part = later else return true
     part.printing == (on_beds.get(part.design_id) else 0)
@@ -31,6 +28,30 @@ fn printing_matches_beds(before: State, after: State) -> Bool {
     part = after.parts.get(key_of(piece.name)) else return true
     part.printing == (on_beds.get(part.design_id) else 0)
   })
+}
+
+fn good_was_printed(before: State, after: State) -> Bool {
+  var newly_good = List<Piece>()
+  for (printer, bed) in after.beds.all().to_list() {
+    earlier = before.beds.get(printer) else continue
+    if earlier.id != bed.id { continue }
+    for index, piece in bed.pieces {
+      if piece.verdict == :good and earlier.pieces[index].verdict is none { newly_good.push(piece) }
+    }
+  }
+
+  gained = count_by_design(newly_good)
+  after.parts.all_changes(before.parts, (_, earlier, later) => {
+    part = later else return true
+    kept = if earlier is some(was) and was.design_id == part.design_id { was.good } else { 0 }
+    part.good <= kept + (gained.get(part.design_id) else 0)
+  })
+}
+
+fn count_by_design(pieces: [Piece]) -> Map<DesignId, Int> {
+  var counts = Map<DesignId, Int>()
+  for piece in pieces { counts.increment(piece.design_id) }
+  counts
 }
 
 fn State.all_pieces(self) -> List<Piece> { @beds.all().values().flat_map(bed => bed.pieces) }

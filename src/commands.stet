@@ -4,12 +4,12 @@ import ./context { Context }
 import ./protocol { Command }
 import ./rejection { Rejection }
 import ./replies
-import ./state { State, Visit }
+import ./state { NumberedPiece, State, Visit }
 import ./times { When }
 
 fn role_for(command: Command) -> Role {
   match command {
-    :submit(..) | :visit(_) | :cancel(_) => :student
+    :submit(..) | :visit(_) | :cancel(_) | :acknowledge(..) => :student
     :call(_) => :printer
   }
 }
@@ -34,9 +34,21 @@ pub fn run(edit state: State, context: Context, command: Command) -> List<Text> 
       printer = context.caller.name
       replies.assignment_lines(printer, state.call_in(printer, setup, context.now), context.zone)
     }
+    :acknowledge(bed, selection, verdict) => {
+      pieces = state.acknowledge(bed, selection, verdict)
+      acknowledgment_lines(state, pieces)
+    }
   }
 }
 
 fn visit_at(when: When, context: Context) -> Visit {
   Visit { at: when.moment(context.now, context.zone), student: context.caller.name }
+}
+
+// Returns the pieces, and then their assemblies, so that a student sees which are now ready.
+fn acknowledgment_lines(state: State, pieces: [NumberedPiece]) -> List<Text> {
+  names = Set.of(pieces.map(each => each.piece.name.assembly))
+  touched = state.assemblies().filter(assembly => names.has(assembly.name))
+  pieces.map(each => replies.piece_line(each.number, each.piece))
+    + touched.map(assembly => replies.assembly_line(assembly))
 }

@@ -1,4 +1,4 @@
-import ./helpers { printer, spool_after, student }
+import ./helpers { printer, Spool, spool_after, student }
 
 // ## Visits
 
@@ -97,4 +97,63 @@ test "a printer is told why it has to stay idle" {
 test "a student can't call in as a printer" {
   var spool = spool_after([])
   expect spool.send("CALL 220x220 5 3 10m pla") == "ERR forbidden only a printer may do that"
+}
+
+// ## Unloading
+
+// Bed 1, on the Prusa, has a beam and then two claws.
+fn spool_with_arm_printing() -> Spool {
+  var spool = spool_after([
+    "SUBMIT arm/beam 210x40 pla 1h 1",
+    "SUBMIT arm/claw 30x167 pla 45m 2",
+    "VISIT +3h",
+  ])
+  expect spool.call("prusa").starts_with("OK 4\nbed 1")
+  spool
+}
+
+test "only the failed piece is printed again, and it goes ahead of new work" {
+  var spool = spool_with_arm_printing()
+  spool.now += 3h
+  expect spool.send("FAILED 1 3") == """
+    OK 2
+    piece 3 part=arm/claw design=2 at=38,48 size=30x167 turned=no state=failed
+    assembly arm ready=no ordered=3 good=0 printing=2 waiting=1
+    """
+  expect spool.call("prusa") == "OK 1\nidle prusa reason=not-unloaded bed=1"
+
+  spool.run(["GOOD 1 rest", "SUBMIT lift/pin 5x5 pla 10m 9", "VISIT +1h"])
+  expect spool.send("READY") == "OK 0"
+  expect spool.call("prusa").lines()[2..]
+    == ["piece 1 part=arm/claw design=2 at=5,5 size=30x167 turned=no state=printing"]
+
+  ready = "assembly arm ready=yes ordered=3 good=3 printing=0 waiting=0"
+  expect spool.send("GOOD 2 1").ends_with(ready)
+  expect spool.send("READY") == "OK 1\n{ready}"
+}
+
+test "a verdict that's repeated counts once, and one that's contradicted is refused whole" {
+  var spool = spool_with_arm_printing()
+  spool.run(["FAILED 1 2 2", "FAILED 1 2"])
+  expect spool.send("GOOD 1 1 2") == "ERR settled piece 2 is already marked failed"
+  expect spool.send("ASSEMBLIES").ends_with("good=0 printing=2 waiting=1")
+
+  spool.run(["GOOD 1 rest", "GOOD 1 1 3"])
+  expect spool.send("FAILED 1 rest") == "OK 0"
+  expect spool.send("ASSEMBLIES").ends_with("good=2 printing=0 waiting=1")
+}
+
+test "a late verdict doesn't land on the printer's next bed" {
+  var spool = spool_with_arm_printing()
+  spool.run(["FAILED 1 rest"])
+  expect spool.call("prusa").starts_with("OK 4\nbed 2")
+  expect spool.send("FAILED 1 rest") == "ERR missing there's no such bed"
+}
+
+test "a verdict has to come from a student, and name real pieces" {
+  var spool = spool_with_arm_printing()
+  expect spool.send_as(printer("prusa"), "GOOD 1 rest").starts_with("ERR forbidden")
+  expect spool.send("GOOD 1 {each(0, 4)}") == "ERR missing there's no such piece"
+  expect spool.send("GOOD 1").starts_with("ERR usage")
+  expect spool.send("GOOD 1 2 rest").starts_with("ERR bad")
 }

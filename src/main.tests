@@ -63,8 +63,8 @@ test "when several students submit the same part at once, one succeeds" {
 
 test "a line that's too long ends the connection" {
   with_server(() => {
-    reply = write_bytes("ann", "x".repeat(2_000), 1s)
-    expect reply.bytes() == "ERR long a line may have 1024 bytes\n"
+    reply = write_bytes("ann", "x".repeat(5_000), 1s)
+    expect reply.bytes() == "ERR long a line may have 4096 bytes\n"
     expect reply.is_closed()
   })
 }
@@ -124,5 +124,37 @@ test "printers that call at once never share a copy" {
     expect replies.count(reply => reply.starts_with("OK 2\nbed")) == 2
     expect replies.count(reply => reply.contains("reason=nothing-fits")) == 1
     expect send("ann", "PARTS arm").ends_with("ordered=2 good=0 printing=2 waiting=0")
+  })
+}
+
+// Leaves two claws printing on bed 1.
+fn start_two_claws() {
+  for request in ["SUBMIT arm/claw 40x30 pla 1h 2", "VISIT +9h"] {
+    expect send("ann", request).starts_with("OK")
+  }
+
+  expect send("prusa", "CALL 220x220 5 3 10m pla").starts_with("OK 3\nbed 1")
+}
+
+test "when students disagree about a piece at once, one verdict counts" {
+  with_server(() => {
+    start_two_claws()
+    (good, failed, failed_again) = simulate(
+      only: [],
+      () => tasks.all(
+        () => send("ann", "GOOD 1 1"),
+        () => send("bo", "FAILED 1 1"),
+        () => send("cy", "FAILED 1 1"),
+      ),
+    )
+
+    expect failed == failed_again
+    if good.starts_with("OK") {
+      expect failed == "ERR settled piece 1 is already marked good"
+      expect send("ann", "PARTS arm").ends_with("good=1 printing=1 waiting=0")
+    } else {
+      expect good == "ERR settled piece 1 is already marked failed"
+      expect send("ann", "PARTS arm").ends_with("good=0 printing=1 waiting=1")
+    }
   })
 }

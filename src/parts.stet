@@ -55,3 +55,27 @@ pub fn Part.start_copy(edit self) {
   @waiting -= 1
   @printing += 1
 }
+
+// Records how a copy that was printed from the given design came out.
+pub fn Part.finish_copy(edit self, printed: DesignId, verdict: Verdict) {
+  require printed != @design_id or @printing > 0
+  claim @design_id == old @design_id and @design == old @design and @ordered == old @ordered
+
+  // A copy of any other design changes nothing, whether it's good or not.
+  claim if printed != @design_id { self == old self }
+
+  // Otherwise a failed copy is queued again, and a good one isn't.
+  claim if printed == @design_id {
+    match verdict {
+      :good => @good == old @good + 1 and @waiting == old @waiting
+      :failed => @good == old @good and @waiting == old @waiting + 1
+    }
+  }
+
+  if printed != @design_id { return }
+  @printing -= 1
+  match verdict {
+    :good => @good += 1
+    :failed => @waiting += 1
+  }
+}

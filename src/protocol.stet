@@ -1,7 +1,7 @@
 // Parses a line into a request. README.md describes the commands.
-import ./beds { Setup }
+import ./beds { BedId, Selection, Setup }
 import ./geometry { Distance, Footprint, Length, Plate }
-import ./parts { Copies, Design, Minutes, Name, PartName, PrintTime }
+import ./parts { Copies, Design, Minutes, Name, PartName, PrintTime, Verdict }
 import ./rejection { Rejection }
 import ./times { When }
 
@@ -16,6 +16,7 @@ pub type Command =
   | visit(When)
   | cancel(When)
   | call(Setup)
+  | acknowledge(bed: BedId, pieces: Selection, verdict: Verdict)
 
 pub table Verb | arguments: Str {
   submit       | "assembly/part WIDTHxDEPTH material time copies"
@@ -27,6 +28,8 @@ pub table Verb | arguments: Str {
   visits       | ""
   call         | "WIDTHxDEPTH margin gap warm-up material"
   bed          | "printer"
+  good         | "bed piece...|rest"
+  failed       | "bed piece...|rest"
   help         | ""
 }
 
@@ -53,6 +56,9 @@ pub fn parse(line: Str) -> Request {
       material: parse_name(material),
     }))
     (:bed, [printer]) => :query(:bed(parse_name(printer)))
+    (:good, [bed, _, ..]) => :command(:acknowledge(parse_bed(bed), parse_pieces(words[2..]), :good))
+    (:failed, [bed, _, ..]) =>
+      :command(:acknowledge(parse_bed(bed), parse_pieces(words[2..]), :failed))
     (:help, []) => :query(:help)
     else => fail Rejection.usage(verb.usage())
   }
@@ -122,4 +128,15 @@ fn read_minutes(word: Str) -> Minutes? {
 fn parse_when(word: Str) -> When {
   if word.strip_prefix("+") is some(delay) { return :after(parse_minutes(delay)) }
   times.read_date_and_time(word) else fail Rejection.bad("a time such as 2027-01-09T15:30 or +2h")
+}
+
+fn parse_bed(word: Str) -> BedId {
+  BedId(word.parse_digits(10) else fail Rejection.bad("a bed's number"))
+}
+
+fn parse_pieces(words: [Str]) -> Selection {
+  if words is ["rest"] { return :rest }
+  :numbered(
+    words.map(word => word.parse_digits(10) else fail Rejection.bad("pieces' numbers, or rest"))
+  )
 }

@@ -6,6 +6,7 @@ pub type Rejection =
   | missing(Text)    // This says what kind of thing wasn't found.
   | forbidden(Text)  // This is the role that the command is for.
   | exists
+  | settled(piece: Int, verdict: Text)
   | past
   | full
 
@@ -17,6 +18,7 @@ pub fn Rejection.reply(self) -> Text {
     :missing(kind) => "ERR missing there's no such {kind}"
     :forbidden(role) => "ERR forbidden only a {role} may do that"
     :exists => "ERR exists that part has been submitted already"
+    :settled(piece, verdict) => "ERR settled piece {piece} is already marked {verdict}"
     :past => "ERR past a visit has to be in the future"
     :full => "ERR full the spool has no room for more of those"
   }

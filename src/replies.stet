@@ -51,7 +51,7 @@ pub fn bed_lines(printer: Name, bed: Bed, local: Zone) -> List<Text> {
   lines
 }
 
-fn piece_line(number: Int, piece: Piece) -> Text {
+pub fn piece_line(number: Int, piece: Piece) -> Text {
   size = piece.rect.size()
   "piece {number} part={piece.name.text()} design={piece.design_id}"
     + " at={piece.rect.left},{piece.rect.front} size={size_text(size)}"

@@ -5,8 +5,8 @@ part bookkeeping
 import server/saved_state
 import server/store
 import ./assemblies { Assembly, Member }
-import ./beds { Bed, BedId, Draft, Piece, Setup }
-import ./parts { Copies, Design, DesignId, Name, Part, PartName }
+import ./beds { Bed, BedId, Draft, Piece, Selection, Setup }
+import ./parts { Copies, Design, DesignId, Name, Part, PartName, Verdict }
 import ./planner
 import ./rejection { Rejection }
 
@@ -136,4 +136,33 @@ pub fn State.call_in(edit self, printer: Name, setup: Setup, now: Moment) -> Ass
 
 pub fn State.bed_of(self, printer: Name) -> Bed {
   @beds.get(printer) else fail Rejection.missing("bed")
+}
+
+// ## Unloading
+
+pub data NumberedPiece { number: Int, piece: Piece }
+
+// Gives a verdict on some of a bed's pieces, and returns them. A bed is named by its number and not
+// by its printer, so that a late request can't land on the printer's next bed.
+pub fn State.acknowledge(
+  edit self,
+  id: BedId,
+  selection: Selection,
+  verdict: Verdict,
+) -> List<NumberedPiece> {
+  (printer, found) =
+    @beds.all().to_list().first_where(((_, bed)) => bed.id == id) else fail Rejection.missing("bed")
+  var bed = copy found, acknowledged = List<NumberedPiece>()
+  for index in found.indexes_of(selection) {
+    is_new = bed.acknowledge(index, verdict)
+    piece = bed.pieces[index]
+    if is_new {
+      _ = @parts.update(key_of(piece.name), part => part.finish_copy(piece.design_id, verdict))
+    }
+
+    acknowledged.push(NumberedPiece { number: index + 1, piece })
+  }
+
+  @beds.put(printer, bed)
+  acknowledged
 }

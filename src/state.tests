@@ -28,3 +28,15 @@ test "a bed can't go before it's unloaded" {
     state.beds.remove("prusa")
   })
 }
+
+test "a failed piece can't count as a good copy" {
+  verdict = each(Verdict.all)
+  is_saved = is_allowed(state => {
+    var bed = state.beds.get("prusa") else panic("it has a bed")
+    _ = bed.acknowledge(0, verdict) catch _ { panic("it had no verdict") }
+    state.beds.put("prusa", bed)
+    _ = state.parts.update(claw, part => part.finish_copy(part.design_id, :good))
+  })
+
+  expect is_saved == (verdict is :good)
+}

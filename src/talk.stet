@@ -14,7 +14,7 @@ import ./rejection { Rejection }
 import ./replies
 import ./state { database }
 
-const max_line_size = 1_024
+const max_line_size = 4_096  // Enough to name every piece on a bed.
 
 pub const options: listener.Options = listener.Options {
   idle_timeout: 30m,  // Long enough for a student to unload a bed between two commands.

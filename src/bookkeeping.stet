@@ -11,6 +11,18 @@ pub State is saved_state.Stored {
 
     tx.guard_rule("a bed stays until all of its pieces are acknowledged", beds_were_unloaded)
 
+    // This is what keeps a superseded piece from being taken for a current one.
+    designs_are_new = after.designs_made >= before.designs_made
+      and after.parts.all_changes(before.parts, (_, earlier, later) => {
+        part = later else return true
+        is_same =
+          earlier is some(was) and was.design_id == part.design_id and was.design == part.design
+        is_same
+          or (before.designs_made < Int(part.design_id) <= after.designs_made and part.good == 0)
+      })
+
+    tx.guard_rule("a new design has a new number and no good copies", designs_are_new)
+
     tx.guard_rule("the printing copies are those on the beds", printing_matches_beds(before, after))
     tx.guard_rule("each good copy was a good piece of that design", good_was_printed(before, after))
   }

@@ -9,7 +9,7 @@ import ./times { When }
 
 fn role_for(command: Command) -> Role {
   match command {
-    :submit(..) | :visit(_) | :cancel(_) | :acknowledge(..) => :student
+    :submit(..) | :revise(..) | :visit(_) | :cancel(_) | :acknowledge(..) => :student
     :call(_) => :printer
   }
 }
@@ -21,6 +21,7 @@ pub fn run(edit state: State, context: Context, command: Command) -> List<Text> 
 
   match command {
     :submit(name, design, copies) => [replies.part_line(name, state.submit(name, design, copies))]
+    :revise(name, design) => [replies.part_line(name, state.revise(name, design))]
     :visit(when) => {
       visit = visit_at(when, context)
       state.plan_visit(visit, context.now)
@@ -32,7 +33,8 @@ pub fn run(edit state: State, context: Context, command: Command) -> List<Text> 
     }
     :call(setup) => {
       printer = context.caller.name
-      replies.assignment_lines(printer, state.call_in(printer, setup, context.now), context.zone)
+      assignment = state.call_in(printer, setup, context.now)
+      replies.assignment_lines(state, printer, assignment, context.zone)
     }
     :acknowledge(bed, selection, verdict) => {
       pieces = state.acknowledge(bed, selection, verdict)
@@ -49,6 +51,6 @@ fn visit_at(when: When, context: Context) -> Visit {
 fn acknowledgment_lines(state: State, pieces: [NumberedPiece]) -> List<Text> {
   names = Set.of(pieces.map(each => each.piece.name.assembly))
   touched = state.assemblies().filter(assembly => names.has(assembly.name))
-  pieces.map(each => replies.piece_line(each.number, each.piece))
+  pieces.map(each => replies.piece_line(state, each.number, each.piece))
     + touched.map(assembly => replies.assembly_line(assembly))
 }

@@ -157,3 +157,34 @@ test "a verdict has to come from a student, and name real pieces" {
   expect spool.send("GOOD 1").starts_with("ERR usage")
   expect spool.send("GOOD 1 2 rest").starts_with("ERR bad")
 }
+
+// ## Changing an order
+
+test "a revision makes a ready assembly wait for that part alone" {
+  var spool = spool_with_arm_printing()
+  spool.run(["GOOD 1 rest"])
+  expect spool.send("READY").starts_with("OK 1")
+
+  expect spool.send("REVISE arm/claw 32x160 petg 50m") == """
+    OK 1
+    part arm/claw design=3 size=32x160 material=petg time=50m ordered=2 good=0 printing=0 waiting=2
+    """
+  expect spool.send("ASSEMBLIES")
+    == "OK 1\nassembly arm ready=no ordered=3 good=1 printing=0 waiting=2"
+  expect spool.send("REVISE arm/tail 32x160 petg 50m") == "ERR missing there's no such part"
+}
+
+test "a piece that's superseded while it prints neither counts nor is queued again" {
+  var spool = spool_with_arm_printing()
+  spool.run(["REVISE arm/claw 30x167 pla 45m"])  // Only the inside has changed.
+  expect spool.call("ender").starts_with("OK 3\nbed 2")
+  expect spool.send("BED prusa").count("superseded=yes") == 2
+
+  spool.run(["GOOD 1 1", "FAILED 1 2"])
+  expect spool.send("GOOD 1 3") == """
+    OK 2
+    piece 3 part=arm/claw design=2 at=38,48 size=30x167 turned=no state=good superseded=yes
+    assembly arm ready=no ordered=3 good=1 printing=2 waiting=0
+    """
+  expect spool.send("GOOD 2 rest").ends_with("ready=yes ordered=3 good=3 printing=0 waiting=0")
+}

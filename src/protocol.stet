@@ -13,6 +13,7 @@ pub type Query = help | assemblies | ready | parts(assembly: Name) | visits | be
 // A request that changes the spool.
 pub type Command =
   | submit(name: PartName, design: Design, copies: Copies)
+  | revise(name: PartName, design: Design)
   | visit(When)
   | cancel(When)
   | call(Setup)
@@ -20,6 +21,7 @@ pub type Command =
 
 pub table Verb | arguments: Str {
   submit       | "assembly/part WIDTHxDEPTH material time copies"
+  revise       | "assembly/part WIDTHxDEPTH material time"
   parts        | "assembly"
   assemblies   | ""
   ready        | ""
@@ -44,6 +46,8 @@ pub fn parse(line: Str) -> Request {
     (:submit, [name, size, material, time, copies]) => :command(
       :submit(parse_part_name(name), parse_design(size, material, time), parse_copies(copies))
     )
+    (:revise, [name, size, material, time]) =>
+      :command(:revise(parse_part_name(name), parse_design(size, material, time)))
     (:parts, [assembly]) => :query(:parts(parse_name(assembly)))
     (:assemblies, []) => :query(:assemblies)
     (:ready, []) => :query(:ready)

@@ -14,7 +14,7 @@ pub fn run(state: State, context: Context, query: Query) -> List<Text> {
       .map(assembly => replies.assembly_line(assembly))
     :parts(name) =>
       state.assembly(name).members.map(member => replies.part_line(member.name, member.part))
-    :bed(printer) => replies.bed_lines(printer, state.bed_of(printer), context.zone)
+    :bed(printer) => replies.bed_lines(state, printer, state.bed_of(printer), context.zone)
     :visits => state.visits_after(context.now).map(visit => replies.visit_line(visit, context.zone))
   }
 }

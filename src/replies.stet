@@ -4,7 +4,7 @@ import ./assemblies { Assembly }
 import ./beds { Bed, Piece }
 import ./geometry { Footprint }
 import ./parts { Name, Part, PartName }
-import ./state { Assignment, Visit }
+import ./state { Assignment, State, Visit }
 import ./times
 
 // Every reply but an error says how many lines follow it.
@@ -32,30 +32,36 @@ pub fn visit_line(visit: Visit, local: Zone) -> Text {
   "visit {times.text(visit.at, local)} student={visit.student}"
 }
 
-pub fn assignment_lines(printer: Name, assignment: Assignment, local: Zone) -> List<Text> {
+pub fn assignment_lines(
+  state: State,
+  printer: Name,
+  assignment: Assignment,
+  local: Zone,
+) -> List<Text> {
   match assignment {
-    :print(bed) => bed_lines(printer, bed, local)
+    :print(bed) => bed_lines(state, printer, bed, local)
     :not_unloaded(id) => ["idle {printer} reason=not-unloaded bed={id}"]
     :no_visit => ["idle {printer} reason=no-visit"]
     :nothing_fits(visit) => ["idle {printer} reason=nothing-fits visit={times.text(visit, local)}"]
   }
 }
 
-pub fn bed_lines(printer: Name, bed: Bed, local: Zone) -> List<Text> {
+pub fn bed_lines(state: State, printer: Name, bed: Bed, local: Zone) -> List<Text> {
   var lines: List<Text> = [
     "bed {bed.id} printer={printer} material={bed.setup.material}"
       + " start={times.text(bed.start, local)} finish={times.text(bed.finish(), local)}"
       + " unload={times.text(bed.unload, local)}",
   ]
-  for index, piece in bed.pieces { lines.push(piece_line(index + 1, piece)) }
+  for index, piece in bed.pieces { lines.push(piece_line(state, index + 1, piece)) }
   lines
 }
 
-pub fn piece_line(number: Int, piece: Piece) -> Text {
+pub fn piece_line(state: State, number: Int, piece: Piece) -> Text {
   size = piece.rect.size()
   "piece {number} part={piece.name.text()} design={piece.design_id}"
     + " at={piece.rect.left},{piece.rect.front} size={size_text(size)}"
     + " turned={yes_or_no(size != piece.design.footprint)} state={piece.verdict?.name else "printing"}"
+    + if state.is_superseded(piece) { " superseded=yes" } else { "" }
 }
 
 fn yes_or_no(answer: Bool) -> Str {

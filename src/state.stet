@@ -49,6 +49,30 @@ pub fn State.submit(edit self, name: PartName, design: Design, copies: Copies) -
   part
 }
 
+// Supersedes a part's design, so all of its copies have to be printed again.
+pub fn State.revise(edit self, name: PartName, design: Design) -> Part {
+  claim if succeeds {
+    @parts.row(key_of(name)) == result
+      and Int(result.design_id) > old @designs_made
+      and result.design == design
+      and result.waiting == result.ordered
+      and result.ordered == (old @parts).row(key_of(name))?.ordered
+  }
+
+  ordered = @part(name).ordered
+  part = Part(@new_design_id(), design, ordered)
+  @parts.put(key_of(name), part)
+  part
+}
+
+fn State.part(self, name: PartName) -> Part {
+  @parts.get(key_of(name)) else fail Rejection.missing("part")
+}
+
+pub fn State.is_superseded(self, piece: Piece) -> Bool {
+  @parts.get(key_of(piece.name))?.design_id != piece.design_id
+}
+
 fn State.new_design_id(edit self) -> DesignId {
   @designs_made += 1
   DesignId(@designs_made)

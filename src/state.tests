@@ -40,3 +40,12 @@ test "a failed piece can't count as a good copy" {
 
   expect is_saved == (verdict is :good)
 }
+
+test "a design can't change and keep its number" {
+  expect not is_allowed(state => {
+    part = state.parts.get(claw) else panic("it was submitted")
+    var changed = Part(part.design_id, Design { ..part.design, minutes: 5 }, part.ordered)
+    for _ in 0..part.printing { changed.start_copy() }
+    state.parts.put(claw, changed)
+  })
+}

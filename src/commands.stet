@@ -9,7 +9,9 @@ import ./times { When }
 
 fn role_for(command: Command) -> Role {
   match command {
-    :submit(..) | :revise(..) | :visit(_) | :cancel(_) | :acknowledge(..) => :student
+    :submit(..) | :revise(..) | :reorder(..) | :scrap(..) => :student
+    :remove_part(_) | :remove_assembly(_) => :student
+    :visit(_) | :cancel(_) | :acknowledge(..) => :student
     :call(_) => :printer
   }
 }
@@ -22,6 +24,16 @@ pub fn run(edit state: State, context: Context, command: Command) -> List<Text> 
   match command {
     :submit(name, design, copies) => [replies.part_line(name, state.submit(name, design, copies))]
     :revise(name, design) => [replies.part_line(name, state.revise(name, design))]
+    :reorder(name, copies) => [replies.part_line(name, state.reorder(name, copies))]
+    :scrap(name, copies) => [replies.part_line(name, state.scrap(name, copies))]
+    :remove_part(name) => {
+      state.remove_part(name)
+      []
+    }
+    :remove_assembly(name) => {
+      state.remove_assembly(name)
+      []
+    }
     :visit(when) => {
       visit = visit_at(when, context)
       state.plan_visit(visit, context.now)

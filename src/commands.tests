@@ -188,3 +188,39 @@ test "a piece that's superseded while it prints neither counts nor is queued aga
     """
   expect spool.send("GOOD 2 rest").ends_with("ready=yes ordered=3 good=3 printing=0 waiting=0")
 }
+
+test "an order can't drop below the copies that are good or printing" {
+  var spool = spool_with_arm_printing()
+  spool.run(["GOOD 1 2"])
+  expect spool.send("ORDER arm/claw 5").ends_with("ordered=5 good=1 printing=1 waiting=3")
+  expect spool.send("ORDER arm/claw 1") == "ERR started good and printing copies already come to 2"
+  expect spool.send("ORDER arm/claw 2").ends_with("ordered=2 good=1 printing=1 waiting=0")
+}
+
+test "a good copy that breaks is queued again, and its old verdict doesn't bring it back" {
+  var spool = spool_with_arm_printing()
+  spool.run(["GOOD 1 rest"])
+  expect spool.send("SCRAP arm/claw 3") == "ERR fewer good copies only come to 2"
+  expect spool.send("SCRAP arm/claw 1").ends_with("ordered=2 good=1 printing=0 waiting=1")
+  spool.run(["GOOD 1 1 2 3"])
+  expect spool.send("READY") == "OK 0"
+}
+
+test "the pieces of a removed part don't count toward a new one of the same name" {
+  var spool = spool_with_arm_printing()
+  spool.run([each("REMOVE arm/claw", "RETIRE arm"), "SUBMIT arm/claw 30x167 pla 45m 2"])
+  expect spool.send("GOOD 1 2 3").count("superseded=yes") == 2
+  expect spool.send("PARTS arm").ends_with("ordered=2 good=0 printing=0 waiting=2")
+}
+
+test "a retired assembly is gone, but its bed still has to be unloaded" {
+  var spool = spool_with_arm_printing()
+  spool.run(["SUBMIT arm2/pin 5x5 pla 5m 1", "RETIRE arm"])
+  for request in ["PARTS arm", "RETIRE arm", "REMOVE arm/claw", "ORDER arm/claw 1"] {
+    expect spool.send(request).starts_with("ERR missing")
+  }
+
+  expect spool.call("prusa") == "OK 1\nidle prusa reason=not-unloaded bed=1"
+  expect spool.send("GOOD 1 rest").count("superseded=yes") == 3
+  expect spool.call("prusa").contains("part=arm2/pin")
+}

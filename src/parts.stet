@@ -1,6 +1,7 @@
 // A part's design, and the count of its copies. Other modules can't write a Part's fields.
 import server/store
 import ./geometry { Footprint }
+import ./rejection { Rejection }
 
 pub const max_copies = 1_000
 pub const max_minutes = 30 * 24 * 60
@@ -78,4 +79,29 @@ pub fn Part.finish_copy(edit self, printed: DesignId, verdict: Verdict) {
     :good => @good += 1
     :failed => @waiting += 1
   }
+}
+
+// Changes the number ordered. Only waiting copies can be called off.
+pub fn Part.reorder(edit self, ordered: Copies) {
+  claim fails == (ordered < old @good + old @printing)
+  claim if succeeds { @ordered == ordered }
+  claim @good == old @good and @printing == old @printing
+  claim @design_id == old @design_id and @design == old @design
+
+  started = @good + @printing
+  if ordered < started { fail Rejection.started(started) }
+  @ordered = ordered
+  @waiting = ordered - started
+}
+
+// Queues good copies again, after they've been broken or lost.
+pub fn Part.scrap(edit self, copies: Copies) {
+  claim fails == (copies > old @good)
+  claim if succeeds { @good == old @good - copies }
+  claim @ordered == old @ordered and @printing == old @printing
+  claim @design_id == old @design_id and @design == old @design
+
+  if copies > @good { fail Rejection.fewer(@good) }
+  @good -= copies
+  @waiting += copies
 }

@@ -14,6 +14,10 @@ pub type Query = help | assemblies | ready | parts(assembly: Name) | visits | be
 pub type Command =
   | submit(name: PartName, design: Design, copies: Copies)
   | revise(name: PartName, design: Design)
+  | reorder(name: PartName, copies: Copies)
+  | scrap(name: PartName, copies: Copies)
+  | remove_part(name: PartName)
+  | remove_assembly(name: Name)
   | visit(When)
   | cancel(When)
   | call(Setup)
@@ -22,6 +26,10 @@ pub type Command =
 pub table Verb | arguments: Str {
   submit       | "assembly/part WIDTHxDEPTH material time copies"
   revise       | "assembly/part WIDTHxDEPTH material time"
+  order        | "assembly/part copies"
+  scrap        | "assembly/part copies"
+  remove       | "assembly/part"
+  retire       | "assembly"
   parts        | "assembly"
   assemblies   | ""
   ready        | ""
@@ -48,6 +56,10 @@ pub fn parse(line: Str) -> Request {
     )
     (:revise, [name, size, material, time]) =>
       :command(:revise(parse_part_name(name), parse_design(size, material, time)))
+    (:order, [name, copies]) => :command(:reorder(parse_part_name(name), parse_copies(copies)))
+    (:scrap, [name, copies]) => :command(:scrap(parse_part_name(name), parse_copies(copies)))
+    (:remove, [name]) => :command(:remove_part(parse_part_name(name)))
+    (:retire, [assembly]) => :command(:remove_assembly(parse_name(assembly)))
     (:parts, [assembly]) => :query(:parts(parse_name(assembly)))
     (:assemblies, []) => :query(:assemblies)
     (:ready, []) => :query(:ready)

@@ -7,6 +7,8 @@ pub type Rejection =
   | forbidden(Text)  // This is the role that the command is for.
   | exists
   | settled(piece: Int, verdict: Text)
+  | started(copies: Int)
+  | fewer(good: Int)
   | past
   | full
 
@@ -19,6 +21,8 @@ pub fn Rejection.reply(self) -> Text {
     :forbidden(role) => "ERR forbidden only a {role} may do that"
     :exists => "ERR exists that part has been submitted already"
     :settled(piece, verdict) => "ERR settled piece {piece} is already marked {verdict}"
+    :started(copies) => "ERR started good and printing copies already come to {copies}"
+    :fewer(good) => "ERR fewer good copies only come to {good}"
     :past => "ERR past a visit has to be in the future"
     :full => "ERR full the spool has no room for more of those"
   }

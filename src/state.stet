@@ -65,6 +65,26 @@ pub fn State.revise(edit self, name: PartName, design: Design) -> Part {
   part
 }
 
+pub fn State.reorder(edit self, name: PartName, copies: Copies) -> Part {
+  var part = @part(name)
+  part.reorder(copies)
+  @parts.put(key_of(name), part)
+  part
+}
+
+pub fn State.scrap(edit self, name: PartName, copies: Copies) -> Part {
+  var part = @part(name)
+  part.scrap(copies)
+  @parts.put(key_of(name), part)
+  part
+}
+
+// Pieces of it that are on a bed stay there, as superseded ones.
+pub fn State.remove_part(edit self, name: PartName) {
+  if not @parts.has(key_of(name)) { fail Rejection.missing("part") }
+  @parts.remove(key_of(name))
+}
+
 fn State.part(self, name: PartName) -> Part {
   @parts.get(key_of(name)) else fail Rejection.missing("part")
 }
@@ -85,6 +105,10 @@ pub fn State.assembly(self, name: Name) -> Assembly {
     @parts.all().under(name).to_list().map(((key, part)) => Member { name: name_of(key), part })
   if members.is_empty() { fail Rejection.missing("assembly") }
   Assembly { name, members }
+}
+
+pub fn State.remove_assembly(edit self, name: Name) {
+  for member in @assembly(name).members { @remove_part(member.name) }
 }
 
 // Returns them in order of their names.
@@ -181,6 +205,7 @@ pub fn State.acknowledge(
     is_new = bed.acknowledge(index, verdict)
     piece = bed.pieces[index]
     if is_new {
+      // This does nothing if the part has been removed.
       _ = @parts.update(key_of(piece.name), part => part.finish_copy(piece.design_id, verdict))
     }
 

@@ -8,7 +8,15 @@ import ./times { When }
 pub type Request = query(Query) | command(Command)
 
 // A request that only reads.
-pub type Query = help | assemblies | ready | parts(assembly: Name) | visits | bed(printer: Name)
+pub type Query =
+  | help
+  | assemblies
+  | ready
+  | parts(assembly: Name)
+  | stuck
+  | visits
+  | printers
+  | bed(printer: Name)
 
 // A request that changes the spool.
 pub type Command =
@@ -33,11 +41,13 @@ pub table Verb | arguments: Str {
   parts        | "assembly"
   assemblies   | ""
   ready        | ""
+  stuck        | ""
   visit        | "when"
   cancel       | "when"
   visits       | ""
   call         | "WIDTHxDEPTH margin gap warm-up material"
   bed          | "printer"
+  printers     | ""
   good         | "bed piece...|rest"
   failed       | "bed piece...|rest"
   help         | ""
@@ -63,6 +73,7 @@ pub fn parse(line: Str) -> Request {
     (:parts, [assembly]) => :query(:parts(parse_name(assembly)))
     (:assemblies, []) => :query(:assemblies)
     (:ready, []) => :query(:ready)
+    (:stuck, []) => :query(:stuck)
     (:visit, [when]) => :command(:visit(parse_when(when)))
     (:cancel, [when]) => :command(:cancel(parse_when(when)))
     (:visits, []) => :query(:visits)
@@ -72,6 +83,7 @@ pub fn parse(line: Str) -> Request {
       material: parse_name(material),
     }))
     (:bed, [printer]) => :query(:bed(parse_name(printer)))
+    (:printers, []) => :query(:printers)
     (:good, [bed, _, ..]) => :command(:acknowledge(parse_bed(bed), parse_pieces(words[2..]), :good))
     (:failed, [bed, _, ..]) =>
       :command(:acknowledge(parse_bed(bed), parse_pieces(words[2..]), :failed))

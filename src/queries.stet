@@ -1,5 +1,6 @@
 // Answers the requests that only read.
 import ./context { Context }
+import ./obstacles
 import ./protocol { Query, Verb }
 import ./replies
 import ./state { State }
@@ -14,7 +15,25 @@ pub fn run(state: State, context: Context, query: Query) -> List<Text> {
       .map(assembly => replies.assembly_line(assembly))
     :parts(name) =>
       state.assembly(name).members.map(member => replies.part_line(member.name, member.part))
+    :stuck => stuck_lines(state, context.now)
+    :printers => state.printers().map(printer => replies.printer_line(printer))
     :bed(printer) => replies.bed_lines(state, printer, state.bed_of(printer), context.zone)
     :visits => state.visits_after(context.now).map(visit => replies.visit_line(visit, context.zone))
   }
+}
+
+fn stuck_lines(state: State, now: Moment) -> List<Text> {
+  setups = state.printers().map(printer => printer.setup)
+  gap = obstacles.longest_gap(now, state.visits_after(now).map(visit => visit.at))
+
+  var lines = List<Text>()
+  for assembly in state.assemblies() {
+    for member in assembly.members {
+      if member.part.waiting == 0 { continue }
+      obstacle = obstacles.obstacle(member.part.design, setups, gap) else continue
+      lines.push("{replies.part_line(member.name, member.part)} reason={obstacle.word}")
+    }
+  }
+
+  lines
 }

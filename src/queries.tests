@@ -1,4 +1,4 @@
-import ./helpers { spool_after }
+import ./helpers { Spool, spool_after }
 
 test "parts are listed by assembly, even if one assembly's name begins with another's" {
   var spool = spool_after([
@@ -23,4 +23,47 @@ test "parts are listed by assembly, even if one assembly's name begins with anot
 test "HELP gives each command's form" {
   var spool = spool_after([])
   expect spool.send("help").lines().has("PARTS assembly")
+}
+
+test "printers are listed as they last called in, with any bed that's still on them" {
+  var spool = spool_after(["SUBMIT arm/pin 5x5 pla 5m 1", "VISIT +1h"])
+  for (name, material) in [("prusa", "pla"), ("ender", "pla"), ("ender", "tpu")] {
+    _ = spool.call(name, material)
+  }
+
+  expect spool.send("PRINTERS") == """
+    OK 2
+    printer ender size=220x220 margin=5 gap=3 warm-up=10m material=tpu
+    printer prusa size=220x220 margin=5 gap=3 warm-up=10m material=pla bed=1
+    """
+  spool.run(["GOOD 1 rest"])
+  expect spool.send("PRINTERS").ends_with("material=pla")
+}
+
+// Returns each stuck part's name and reason.
+fn stuck(edit spool: Spool) -> List<Text> {
+  spool.send("STUCK").lines()[1..].map(line => {
+    words = line.words().list()
+    "{words[1]} {words[words.size - 1]}"
+  })
+}
+
+test "STUCK says what stands in each part's way, until it's dealt with" {
+  var spool = spool_after(["SUBMIT arm/beam 211x9 pla 5m 1"])
+  expect stuck(edit spool) == ["arm/beam reason=no-printer"]
+
+  _ = spool.call("prusa")
+  spool.run([
+    "SUBMIT arm/hub 210x210 pla 7h50m 1",
+    "SUBMIT arm/tire 9x9 tpu 5m 1",
+    "SUBMIT arm/tower 9x9 pla 7h51m 1",
+    "VISIT +1h",
+    "VISIT +9h",
+  ])
+  expect stuck(edit spool)
+    == ["arm/beam reason=too-big", "arm/tire reason=not-loaded", "arm/tower reason=no-time"]
+
+  spool.run(["CANCEL +1h", "REVISE arm/beam 210x9 pla 5m"])
+  _ = spool.call("ender", "tpu")
+  expect stuck(edit spool).is_empty()
 }

@@ -1,10 +1,10 @@
 // The lines that replies are made of. Each has a kind, a name, and then fields written key=value.
 import zone { Zone }
 import ./assemblies { Assembly }
-import ./beds { Bed, Piece }
+import ./beds { Bed, Piece, Setup }
 import ./geometry { Footprint }
 import ./parts { Name, Part, PartName }
-import ./state { Assignment, State, Visit }
+import ./state { Assignment, Printer, State, Visit }
 import ./times
 
 // Every reply but an error says how many lines follow it.
@@ -30,6 +30,13 @@ pub fn assembly_line(assembly: Assembly) -> Text {
 
 pub fn visit_line(visit: Visit, local: Zone) -> Text {
   "visit {times.text(visit.at, local)} student={visit.student}"
+}
+
+pub fn printer_line(printer: Printer) -> Text {
+  Setup { plate, warm_up, material } = printer.setup
+  "printer {printer.name} size={size_text(plate.size)} margin={plate.margin} gap={plate.gap}"
+    + " warm-up={warm_up}m material={material}"
+    + if printer.bed is some(id) { " bed={id}" } else { "" }
 }
 
 pub fn assignment_lines(

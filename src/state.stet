@@ -28,6 +28,7 @@ data Planned {}
 pub type State {
   parts: store.Table<PartKey, Part> = store.Table(max_rows: max_parts),
   visits: store.Table<(Moment, Name), Planned> = store.Table(max_rows: max_visits),
+  setups: store.Table<Name, Setup> = store.Table(),  // What each printer last reported.
   beds: store.Table<Name, Bed> = store.Table(),  // Each printer's latest, by the printer's name.
   designs_made: Int = 0,
   beds_made: Int = 0,
@@ -165,7 +166,8 @@ pub fn State.call_in(edit self, printer: Name, setup: Setup, now: Moment) -> Ass
     result is :not_unloaded(_) and identical(@beds, old @beds) and identical(@parts, old @parts)
   }
 
-  if @beds.get(printer) is some(last) and not last.is_unloaded() { return :not_unloaded(last.id) }
+  if @setups.get(printer) != setup { @setups.put(printer, setup) }
+  if @occupying_bed(printer) is some(id) { return :not_unloaded(id) }
   unload = @next_visit(now) else return :no_visit
 
   var draft = Draft(setup, now, unload)
@@ -180,6 +182,19 @@ pub fn State.call_in(edit self, printer: Name, setup: Setup, now: Moment) -> Ass
   @beds_made += 1
   @beds.put(printer, bed)
   :print(bed)
+}
+
+// `bed` is the one that it's printing, or that's waiting to be unloaded.
+pub data Printer { name: Name, setup: Setup, bed: BedId? }
+
+// Returns those that have ever called in.
+pub fn State.printers(self) -> List<Printer> {
+  @setups.all().to_list().map(((name, setup)) => Printer { name, setup, bed: @occupying_bed(name) })
+}
+
+fn State.occupying_bed(self, printer: Name) -> BedId? {
+  bed = try @beds.get(printer)
+  if bed.is_unloaded() { none } else { bed.id }
 }
 
 pub fn State.bed_of(self, printer: Name) -> Bed {

@@ -1,6 +1,8 @@
 // These tests run the real main on a simulated network, disk and clock.
 import tasks
-import server/scenarios { checkpoint, close, power_loss, send_sigterm, start, write_bytes }
+import server/scenarios {
+  checkpoint, close, power_loss, send_sigterm, set_disk_fault, start, write_bytes,
+}
 
 with scenarios
 
@@ -156,5 +158,54 @@ test "when students disagree about a piece at once, one verdict counts" {
       expect good == "ERR settled piece 1 is already marked failed"
       expect send("ann", "PARTS arm").ends_with("good=0 printing=1 waiting=1")
     }
+  })
+}
+
+// ## Faults
+// Each of these runs many times, with a crash, a power loss, a full disk or a failed sync at each
+// write and sync in turn.
+
+test "whatever fails, a bed is saved whole or not at all, and one that was sent is kept" {
+  with_server(() => {
+    for request in ["SUBMIT arm/claw 40x30 pla 1h 2", "VISIT +9h"] {
+      expect send("ann", request).starts_with("OK")
+    }
+
+    reply = simulate(() => send("prusa", "CALL 220x220 5 3 10m pla"))
+
+    expect send("later", "LOGIN student {token_of("bo")}").starts_with("OK")
+    bed = send("later", "BED prusa")
+    if reply.starts_with("OK") { expect bed == reply }
+    if reply.starts_with("ERR unsaved") { expect bed.starts_with("ERR missing") }
+
+    counts = if bed.starts_with("OK 3") { "printing=2 waiting=0" } else { "printing=0 waiting=2" }
+    expect send("later", "PARTS arm").ends_with(counts)
+  })
+}
+
+test "whatever fails, a verdict that's sent again counts once and is kept" {
+  with_server(() => {
+    start_two_claws()
+    reply = simulate(() => send("ann", "FAILED 1 2"))
+
+    expect send("later", "LOGIN student {token_of("bo")}").starts_with("OK")
+    if not reply.starts_with("OK") { expect send("later", "FAILED 1 2").starts_with("OK") }
+
+    power_loss()
+    start([])
+    expect send("last", "LOGIN student {token_of("cy")}").starts_with("OK")
+    expect send("last", "PARTS arm").ends_with("ordered=2 good=0 printing=1 waiting=1")
+  })
+}
+
+test "while the disk is full, changes are refused and reads go on" {
+  with_server(() => {
+    start_two_claws()
+    set_disk_fault(:full)
+    expect send("ann", "GOOD 1 rest") == "ERR unsaved nothing was changed"
+    expect send("bo", "READY") == "OK 0"
+
+    set_disk_fault(:ok)
+    expect send("ann", "GOOD 1 rest").ends_with("ready=yes ordered=2 good=2 printing=0 waiting=0")
   })
 }

@@ -47,6 +47,75 @@ fn check_many_clients(port: net.Port) {
   for edit client in clients { _ = client.receive() }
 
   if clients[0].ask("PARTS arm").size != 100 { panic("a part was lost") }
+  _ = clients[0].ask("RETIRE arm")
+}
+
+// ## The largest spool
+
+const max_parts = 5_000
+const max_visits = 2_000
+const max_pieces = 500
+
+fn long_name(number: Int) -> Text { "{number}".pad_start(40, 'x') }
+
+fn Client.ask_timed(edit self, request: Str) -> List<Text> {
+  started = Clock.monotonic()
+  lines = @ask(request)
+  Log.line("{request.first_bytes(40)}: {lines.size} lines in {Clock.monotonic() - started}")
+  lines
+}
+
+fn Client.expect_lines(edit self, request: Str, count: Int) {
+  if @ask_timed(request).size != count { panic("expected {count} lines") }
+}
+
+// This is the planner's hardest case. One assembly leaves many small spaces on the plate, and then
+// each of the others looks as though it would fit, until most of its copies have been tried.
+fn submit_near_misses(edit student: Client) {
+  for i in 0..250 {
+    _ = student.ask(
+      "SUBMIT {long_name(0)}/{long_name(i)} {3 + i * 7 % 23}x{3 + i * 11 % 29} pla 1m 1"
+    )
+  }
+
+  for i in 250..max_parts {
+    _ = student.ask("SUBMIT {long_name(i)}/{long_name(i)} 51x51 pla 2m 250")
+  }
+}
+
+fn check_largest_spool(port: net.Port) {
+  var student = Client.log_in(port, "student", "ann")
+  var printer = Client.log_in(port, "printer", "prusa")
+  for i in 0..max_visits { _ = student.ask("VISIT +{20_000 + i}m") }
+  student.expect_lines("VISITS", max_visits)
+
+  submit_near_misses(edit student)
+  pieces = printer.ask_timed("CALL 850x850 5 1 10m pla").size - 1
+  if not 250 < pieces < 500 {
+    panic("the first assembly should fit, and only some of the second")
+  }
+
+  student.expect_lines("ASSEMBLIES", max_parts - 249)
+  student.expect_lines("READY", 0)
+  for name in [long_name(0)] + List.filled_by(max_parts - 250, i => long_name(250 + i)) {
+    _ = student.ask("RETIRE {name}")
+  }
+
+  student.expect_lines("GOOD 1 rest", pieces)
+
+  // Now one assembly has every part.
+  for i in 0..max_parts {
+    size = "{3 + i * 7 % 101}x{3 + i * 11 % 97}"
+    _ = student.ask("SUBMIT {long_name(0)}/{long_name(i)} {size} {long_name(0)} 1m {1 + i % 2}")
+  }
+
+  student.expect_lines("PARTS {long_name(0)}", max_parts)
+  student.expect_lines("STUCK", max_parts)
+  printer.expect_lines("CALL 10000x10000 5 1 10m {long_name(0)}", 1 + max_pieces)
+  student.expect_lines("BED prusa", 1 + max_pieces)
+  every_piece = List.filled_by(max_pieces, i => "{i + 1}").join(" ")
+  student.expect_lines("FAILED 2 {every_piece}", max_pieces + 1)
+  student.expect_lines("RETIRE {long_name(0)}", 0)
 }
 
 fn main() {
@@ -66,6 +135,7 @@ fn main() {
   if Exec.stream(server, :output)?.next() is none { panic("the server didn't start") }
 
   check_many_clients(port)
+  check_largest_spool(port)
 
   // On Windows, :term is a kill.
   stopped = exec.stop(server, :term, 10s)

@@ -21,10 +21,23 @@ pub State is saved_state.Stored {
           or (before.designs_made < Int(part.design_id) <= after.designs_made and part.good == 0)
       })
 
-    tx.guard_rule("a new design has a new number and no good copies", designs_are_new)
+    kept_designs =
+      tx.keeps_rule("a new design has a new number and no good copies", designs_are_new)
+    proved require kept_designs
 
     tx.guard_rule("the printing copies are those on the beds", printing_matches_beds(before, after))
     tx.guard_rule("each good copy was a good piece of that design", good_was_printed(before, after))
+  }
+}
+
+// Whether every part was there before, with the same design.
+spec fn keeps_designs(before: State, after: State) -> Bool {
+  after.designs_made == before.designs_made and every key: PartKey {
+    if after.parts.row(key) is some(part) {
+      before.parts.row(key) is some(was)
+        and was.design_id == part.design_id
+        and was.design == part.design
+    }
   }
 }
 

@@ -53,6 +53,10 @@ pub fn State.submit(edit self, name: PartName, design: Design, copies: Copies) -
 // Supersedes a part's design, so all of its copies have to be printed again.
 pub fn State.revise(edit self, name: PartName, design: Design) -> Part {
   claim if succeeds {
+    @parts.differs_only_at(old @parts, key_of(name)) and @designs_made == Int(result.design_id)
+  }
+
+  claim if succeeds {
     @parts.row(key_of(name)) == result
       and Int(result.design_id) > old @designs_made
       and result.design == design
@@ -109,7 +113,13 @@ pub fn State.assembly(self, name: Name) -> Assembly {
 }
 
 pub fn State.remove_assembly(edit self, name: Name) {
-  for member in @assembly(name).members { @remove_part(member.name) }
+  claim keeps_designs(old self, self)
+
+  for member in @assembly(name).members {
+    invariant keeps_designs(old self, self)
+
+    @remove_part(member.name)
+  }
 }
 
 // Returns them in order of their names.
@@ -149,7 +159,14 @@ pub fn State.visits_after(self, now: Moment) -> List<Visit> {
   @visits.all().after(now).keys().map(((at, student)) => Visit { at, student })
 }
 
-fn State.next_visit(self, now: Moment) -> Moment? { @visits_after(now).first()?.at }
+fn State.next_visit(self, now: Moment) -> Moment? {
+  claim if result is some(next) { next > now }
+  claim every key: (Moment, Name) {
+    if @visits.row(key) is not none and key.0 > now { result is some(next) and next <= key.0 }
+  }
+
+  @visits.all().after(now).keys().map(key => key.0).min()
+}
 
 // ## Printers
 
@@ -157,6 +174,8 @@ fn State.next_visit(self, now: Moment) -> Moment? { @visits_after(now).first()?.
 pub type Assignment = print(Bed) | not_unloaded(BedId) | no_visit | nothing_fits(next_visit: Moment)
 
 pub fn State.call_in(edit self, printer: Name, setup: Setup, now: Moment) -> Assignment {
+  claim keeps_designs(old self, self)
+
   // The bed is for the plate and the material that the printer reported, and for the next visit.
   claim if result is :print(bed) {
     bed.setup == setup and bed.start == now and (old self).next_visit(now) == bed.unload
@@ -175,6 +194,8 @@ pub fn State.call_in(edit self, printer: Name, setup: Setup, now: Moment) -> Ass
   bed = draft.to_bed(BedId(@beds_made + 1)) else return :nothing_fits(unload)
 
   for piece in bed.pieces {
+    invariant keeps_designs(old self, self)
+
     is_found = @parts.update(key_of(piece.name), part => part.start_copy())
     if not is_found { panic("the planner only places the parts that it's given") }
   }
@@ -213,10 +234,14 @@ pub fn State.acknowledge(
   selection: Selection,
   verdict: Verdict,
 ) -> List<NumberedPiece> {
+  claim keeps_designs(old self, self)
+
   (printer, found) =
     @beds.all().to_list().first_where(((_, bed)) => bed.id == id) else fail Rejection.missing("bed")
   var bed = copy found, acknowledged = List<NumberedPiece>()
   for index in found.indexes_of(selection) {
+    invariant keeps_designs(old self, self)
+
     is_new = bed.acknowledge(index, verdict)
     piece = bed.pieces[index]
     if is_new {

@@ -122,6 +122,14 @@ pub fn Draft.new(setup: Setup, start: Moment, unload: Moment) -> Draft {
 // isn't the time or the room for it.
 pub fn Draft.add(edit self, member: Member) -> Bool {
   claim @setup == old @setup and @start == old @start and @unload == old @unload
+  claim if not result { @pieces == old @pieces }
+  claim if result {
+    @pieces.last() is some(piece)
+      and @pieces == old @pieces + [piece]
+      and piece.name == member.name
+      and piece.design_id == member.part.design_id
+      and piece.design == member.part.design
+  }
 
   design = member.part.design
   if design.material != @setup.material { return false }

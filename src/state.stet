@@ -160,7 +160,10 @@ pub fn State.visits_after(self, now: Moment) -> List<Visit> {
 }
 
 fn State.next_visit(self, now: Moment) -> Moment? {
-  claim if result is some(next) { next > now }
+  claim if result is some(next) {
+    next > now and any key: (Moment, Name) { @visits.row(key) is not none and key.0 == next }
+  }
+
   claim every key: (Moment, Name) {
     if @visits.row(key) is not none and key.0 > now { result is some(next) and next <= key.0 }
   }
@@ -178,10 +181,15 @@ pub fn State.call_in(edit self, printer: Name, setup: Setup, now: Moment) -> Ass
 
   // The bed is for the plate and the material that the printer reported, and for the next visit.
   claim if result is :print(bed) {
-    bed.setup == setup and bed.start == now and (old self).next_visit(now) == bed.unload
+    bed.setup == setup
+      and bed.start == now
+      and (old self).next_visit(now) == bed.unload
+      and @beds.row(printer) == bed
   }
 
-  claim if (old @beds).row(printer) is some(bed) and not bed.is_unloaded() {
+  // Nothing is printed on top of a piece that nobody has acknowledged.
+  claim if (old @beds).row(printer) is some(bed)
+      and bed.pieces.any(piece => piece.verdict is none) {
     result is :not_unloaded(_) and identical(@beds, old @beds) and identical(@parts, old @parts)
   }
 

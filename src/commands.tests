@@ -224,3 +224,21 @@ test "a retired assembly is gone, but its bed still has to be unloaded" {
   expect spool.send("GOOD 1 rest").count("superseded=yes") == 3
   expect spool.call("prusa").contains("part=arm2/pin")
 }
+
+// ## Odd input
+
+test "a request with any one word replaced gets a well-formed reply" (word: Text, position: u8) {
+  (caller, request) = each(
+    (student("ann"), "SUBMIT arm/pin 5x5 pla 1h5m 2"),
+    (student("ann"), "ORDER arm/claw 3"),
+    (student("ann"), "VISIT 2027-01-09T08:00"),
+    (student("ann"), "FAILED 1 2"),
+    (printer("ender"), "CALL 220x220 5 3 10m pla"),
+  )
+  var spool = spool_with_arm_printing(), words = request.words().map(original => "{original}")
+  words[position % words.size] = word
+
+  reply = spool.send_as(caller, words.join(" "))
+  lines = reply.lines()
+  expect lines[0] == "OK {lines.size - 1}" or (reply.starts_with("ERR ") and lines.size == 1)
+}

@@ -17,3 +17,28 @@
 5. A superseded design never counts toward a finished assembly.
 6. A printer never gets a new bed while a piece on its last one hasn't been acknowledged.
 7. What the server has confirmed isn't lost, even if the power fails.
+
+## Other rules
+- A bed first takes each assembly whose waiting copies can all go on it, starting with the one that
+  has the least print time left, and in a tie the one with the oldest waiting design. What's left is
+  filled in the same order, with each assembly's longest prints first. So a steady flow of small
+  assemblies keeps a large one waiting.
+- The packing is greedy, so it can miss an arrangement that would have fitted. It also stops looking
+  for whole assemblies once it has tried 50,000 copies in vain.
+- A bed takes its warm-up plus the sum of its pieces' times, and may finish exactly at the visit.
+- A visit is one moment. For a long meeting, enter one for each time that a bed could be unloaded.
+- Adding or canceling a visit doesn't change a bed that has been given out. A student can cancel
+  only their own visits, but any student can change any part or acknowledge any piece.
+- A local time that a clock change skips or repeats is refused unless it has an offset.
+- A piece can be acknowledged before its bed is due to finish. Acknowledging the last one tells the
+  spool that the plate is clear.
+- A verdict is final. The same one can be sent again until the printer gets its next bed. To undo a
+  mistaken GOOD, use SCRAP. REVISE and SCRAP act again if they're sent again.
+- A piece whose part was revised or removed is marked `superseded=yes`, and still has to be
+  acknowledged. Every REVISE supersedes, even if the numbers are the same.
+- ORDER can't go below the copies that are good or printing.
+- An assembly is the parts submitted so far, so submit them all before trusting READY.
+- PRINTERS and STUCK go by each printer's last call, however long ago that was.
+- Limits: 5,000 parts, 1,000 copies of each, 500 pieces on a bed, 2,000 coming visits, lengths of
+  10,000 mm, times of 720 hours, names of 40 letters, digits and `- _ . +`, and lines of 4,096
+  bytes. A connection that's silent for 30 minutes is closed.

@@ -1,6 +1,117 @@
 # Robot Parts Print Spool
 
-A TCP server that packs a robotics club's parts onto its 3D printers' beds.
+A TCP server for a robotics club's 3D printers. Students submit parts and say when they'll be in
+the shop. When a printer calls in, it gets a bedful that will finish before someone is next there,
+favoring the pieces that complete a whole assembly. Students mark each piece good or failed, and
+only the failed ones are printed again.
+
+## Running it
 
     stet build
-    STUDENTS=ann:TOKEN PRINTERS=prusa:OTHER-TOKEN tmp/main --listen 127.0.0.1:7000 --data data
+    export STUDENTS=ann:$(openssl rand -hex 16) PRINTERS=prusa:$(openssl rand -hex 16)
+    echo $STUDENTS $PRINTERS
+    TZ=America/New_York tmp/main --listen 127.0.0.1:7000 --data data
+
+STUDENTS and PRINTERS are lists of `name:token`, separated by commas. Give each printer its own.
+Tokens travel unencrypted, so listen only on a network that you trust. Everything is saved in the
+`--data` folder.
+
+Connect with any program that sends lines, such as `nc`. Here are Ann and the Prusa, each on their
+own connection:
+
+    ann>   LOGIN student TOKEN
+           OK 1
+           student ann
+    ann>   SUBMIT arm/beam 210x40 pla 1h 1
+           OK 1
+           part arm/beam design=1 size=210x40 material=pla time=60m ordered=1 good=0 printing=0 waiting=1
+    ann>   SUBMIT arm/claw 40x30 pla 45m 2
+           OK 1
+           part arm/claw design=2 size=40x30 material=pla time=45m ordered=2 good=0 printing=0 waiting=2
+    ann>   VISIT +3h
+           OK 1
+           visit 2027-01-08T18:00:00-05:00 student=ann
+    prusa> LOGIN printer TOKEN
+           OK 1
+           printer prusa
+    prusa> CALL 220x220 5 3 10m pla
+           OK 4
+           bed 1 printer=prusa material=pla start=2027-01-08T15:00:00-05:00 finish=2027-01-08T17:40:00-05:00 unload=2027-01-08T18:00:00-05:00
+           piece 1 part=arm/beam design=1 at=5,5 size=210x40 turned=no state=printing
+           piece 2 part=arm/claw design=2 at=5,48 size=30x40 turned=yes state=printing
+           piece 3 part=arm/claw design=2 at=5,91 size=30x40 turned=yes state=printing
+    ann>   FAILED 1 3
+           OK 2
+           piece 3 part=arm/claw design=2 at=5,91 size=30x40 turned=yes state=failed
+           assembly arm ready=no ordered=3 good=0 printing=2 waiting=1
+    ann>   GOOD 1 rest
+           OK 3
+           piece 1 part=arm/beam design=1 at=5,5 size=210x40 turned=no state=good
+           piece 2 part=arm/claw design=2 at=5,48 size=30x40 turned=yes state=good
+           assembly arm ready=no ordered=3 good=2 printing=0 waiting=1
+
+The Prusa's next bed has just that one claw, and once it's good, `READY` lists the arm.
+
+## The protocol
+
+A request is one line, and case is ignored except in a token. The first has to be
+`LOGIN student TOKEN` or `LOGIN printer TOKEN`. A reply is `OK n` and then n lines, or
+`ERR word explanation`. An error changes nothing, except that after `ERR unsure`, or no reply, the
+change may have been saved.
+
+Lengths are whole millimeters, so round up. A time is `45m`, `2h` or `1h30m`. A *when* is `+2h`, or
+`2027-01-09T15:30` in the server's time zone, or that with an offset.
+
+| A student sends | To |
+|-|-|
+| `SUBMIT assembly/part WIDTHxDEPTH material time copies` | Order a part. The time is for one copy |
+| `REVISE assembly/part WIDTHxDEPTH material time` | Supersede its design, and print every copy again |
+| `ORDER assembly/part copies` | Change the number ordered |
+| `SCRAP assembly/part copies` | Print good copies again, after they're broken or lost |
+| `REMOVE assembly/part`, `RETIRE assembly` | Drop a part, or a whole assembly |
+| `VISIT when`, `CANCEL when` | Say that they'll be there to unload, or take that back |
+| `GOOD bed piece...`, `FAILED bed piece...` | Acknowledge pieces by number. `rest` is all that haven't been |
+
+| Anyone sends | To see |
+|-|-|
+| `ASSEMBLIES`, `READY` | Every assembly, or those that are ready to build |
+| `PARTS assembly` | Its parts, and their counts |
+| `STUCK` | The waiting parts that no printer can take: `too-big`, `not-loaded`, `no-time` or `no-printer` |
+| `VISITS`, `PRINTERS`, `BED printer`, `HELP` | The coming visits, the printers, a printer's latest bed, the commands |
+
+A printer sends `CALL WIDTHxDEPTH margin gap warm-up material`, with its plate's size, the margin at
+its edges, the gap between pieces, the time that each bed takes beyond its pieces, and what's
+loaded. It gets a bed to start at once. A piece's `design` says which file to print, `at` is its
+front left corner, and `size` is after any quarter turn. Or it gets `idle` and a reason, and should
+call again later:
+
+- `no-visit`: nobody has said that they're coming.
+- `nothing-fits`: no waiting copy suits its material, its plate and the time until the next visit.
+- `not-unloaded`: its last bed has pieces that nobody has acknowledged. If it never received that
+  bed, it can fetch it with `BED`. If it's then too late or the material has changed, a student
+  requeues the pieces with `FAILED bed rest`.
+
+## How sure it is
+
+**Proved**
+- The pieces on a bed are their designs' sizes, are inside its margins, and are at least the gap
+  apart. They all use the material that the printer reported.
+- A bed's warm-up and print times end no later than the earliest visit that was still to come when
+  it was planned.
+- A printer that calls gets no bed while its last has an unacknowledged piece.
+- A part's good, printing and waiting copies add up to the number ordered.
+- A new or revised design gets a number higher than any before, and starts with no good copies. A
+  verdict under any other design's number leaves a part's counts alone.
+- An assembly is ready exactly when none of its parts has a copy printing or waiting.
+
+**Checked on every change,** which isn't saved if the check fails
+- A part's printing copies are exactly its current design's unacknowledged pieces on the beds.
+- Its good copies go up only by pieces of its current design that have just been marked good.
+- No bed is replaced before it's unloaded.
+
+**Only tested**
+- Which pieces are chosen, and that a printer isn't left idle when one would fit.
+- Gathering an assembly's parts, reading requests, writing replies, time zones, logging in and
+  `STUCK`. Random seasons of requests are compared with a model that sees only the protocol's text.
+- That confirmed changes survive crashes, power failures and a full disk.
+- The largest spool that the limits allow, where the slowest request took about 0.1 s.

@@ -115,11 +115,7 @@ pub fn State.assembly(self, name: Name) -> Assembly {
 pub fn State.remove_assembly(edit self, name: Name) {
   claim keeps_designs(old self, self)
 
-  for member in @assembly(name).members {
-    invariant keeps_designs(old self, self)
-
-    @remove_part(member.name)
-  }
+  for member in @assembly(name).members { @remove_part(member.name) }
 }
 
 // Returns them in order of their names.
@@ -202,8 +198,6 @@ pub fn State.call_in(edit self, printer: Name, setup: Setup, now: Moment) -> Ass
   bed = draft.to_bed(BedId(@beds_made + 1)) else return :nothing_fits(unload)
 
   for piece in bed.pieces {
-    invariant keeps_designs(old self, self)
-
     is_found = @parts.update(key_of(piece.name), part => part.start_copy())
     if not is_found { panic("the planner only places the parts that it's given") }
   }
@@ -248,8 +242,6 @@ pub fn State.acknowledge(
     @beds.all().to_list().first_where(((_, bed)) => bed.id == id) else fail Rejection.missing("bed")
   var bed = copy found, acknowledged = List<NumberedPiece>()
   for index in found.indexes_of(selection) {
-    invariant keeps_designs(old self, self)
-
     is_new = bed.acknowledge(index, verdict)
     piece = bed.pieces[index]
     if is_new {

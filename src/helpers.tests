@@ -41,6 +41,11 @@ pub fn Spool.send_as(edit self, caller: Caller, line: Str) -> Text {
   replies.ok(lines)
 }
 
+// Returns the lines of a reply that follow its status.
+pub fn Spool.list(edit self, line: Str) -> List<Text> {
+  @send(line).lines()[1..].map(listed => "{listed}")
+}
+
 // Sends requests that have to succeed.
 pub fn Spool.run(edit self, lines: [Str]) {
   for line in lines { expect @send(line).starts_with("OK") }

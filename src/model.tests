@@ -1,14 +1,20 @@
 // Plays a season of random requests, and judges every reply by a model that's written from the
 // spec. The model sees only the protocol's text, and shares no code with the server.
-import sim
+import random
 import time
-import ./helpers { printer, Spool }
-import ./parts
+import ./helpers { printer, Spool, student }
+import ./parts { Name }
 
-// The plate is 100 by 80 mm.
-const margin = 4
-const gap = 2
-const warm_up = 5
+// Each printer's plate and warm-up.
+table Machine | width: Int | depth: Int | margin: Int | gap: Int | warm_up: Int {
+  prusa       | 100        | 80         | 4           | 2        | 5
+  ender       | 100        | 80         | 4           | 2        | 5
+  voron       | 92         | 60         | 0           | 0        | 0
+}
+
+const assemblies: List<Text> = ["arm", "arm-2", "lift"]
+const students: List<Name> = ["ann", "bo"]
+const materials: List<Text> = ["pla", "pla", "petg"]
 
 data Order {
   design: Int,
@@ -20,20 +26,27 @@ data Order {
   good: Int = 0,
 }
 
-data Placed { bed: Int, number: Int, printer: Text, part: Text, design: Int }
+data Placed { part: Text, design: Int, state: Text = "printing" }
+data Load { bed: Int, pieces: List<Placed> }
 data Area { x: Int, y: Int, width: Int, depth: Int }
 
 type Model {
+  rng: random.Rng,
   orders: Map<Text, Order> = Map(),
-  on_beds: List<Placed> = [],
-  visits: List<Moment> = [],
+  loads: Map<Machine, Load> = Map(),   // Each printer's latest bed.
+  loaded: Map<Machine, Text> = Map(),  // The material in each printer's latest call.
+  visits: List<(Moment, Name)> = [],
   designs: Set<Int> = Set(),
+  beds: List<Int> = [],
 }
 
 fn field(line: Str, key: Str) -> Text {
   word = line.words().first_where(word => word.starts_with("{key}=")) else panic("no {key}")
   word[key.size + 1..]
 }
+
+// Returns the name that follows a line's kind.
+fn subject(line: Str) -> Text { line.words().list()[1] }
 
 fn number(text: Str) -> Int { text.to_int() else panic("{text} isn't a number") }
 
@@ -44,10 +57,25 @@ fn pair(text: Str, separator: Str) -> (Int, Int) {
 
 fn assembly_of(part: Str) -> Text { part.cut('/').0 }
 
+fn Machine.has_room(self, order: Order) -> Bool {
+  max(order.width, order.depth) <= @width - 2 * @margin
+    and min(order.width, order.depth) <= @depth - 2 * @margin
+}
+
+fn Load.is_occupied(self) -> Bool { @pieces.any(piece => piece.state == "printing") }
+
+fn Model.pick<T: Copy>(edit self, choices: [T]) -> T { choices[@rng.below(choices.size)] }
+
 fn Model.order(self, part: Str) -> Order { @orders.get(part) else panic("{part} wasn't ordered") }
 
 fn Model.printing(self, part: Str) -> Int {
-  @on_beds.count(piece => piece.design == @order(part).design)
+  design = @order(part).design
+  var count = 0
+  for _, load in @loads {
+    count += load.pieces.count(piece => piece.design == design and piece.state == "printing")
+  }
+
+  count
 }
 
 fn Model.waiting(self, part: Str) -> Int {
@@ -60,13 +88,18 @@ fn Model.parts_of(self, assembly: Str) -> List<Text> {
 
 fn Model.waiting_in(self, assembly: Str) -> Int { @parts_of(assembly).sum(part => @waiting(part)) }
 
+fn Model.visits_after(self, now: Moment) -> List<Moment> {
+  @visits.map(visit => visit.0).filter(at => at > now).sorted()
+}
+
 // ## Steps
 
 // Submits the part, or revises it if it exists.
 fn Model.design(edit self, edit spool: Spool, part: Str) {
-  (width, depth, minutes) = (1 + Sim.below(75), 1 + Sim.below(95), 1 + Sim.below(60))
-  material = ["pla", "pla", "petg"][Sim.below(3)]
-  ordered = @orders.get(part)?.ordered else (1 + Sim.below(4))
+  (width, depth, minutes) = (1 + @rng.below(75), 1 + @rng.below(95), 1 + @rng.below(60))
+  material = @pick(materials)
+  copies = 1 + @rng.below(4)
+  ordered = @orders.get(part)?.ordered else copies
   words = "{part} {width}x{depth} {material} {minutes}m"
   reply = spool.send(if @orders.has(part) { "REVISE {words}" } else { "SUBMIT {words} {ordered}" })
 
@@ -76,52 +109,120 @@ fn Model.design(edit self, edit spool: Spool, part: Str) {
 }
 
 fn Model.change_order(edit self, edit spool: Spool, part: Str) {
-  if not @orders.has(part) { return }
-  var order = @order(part)
-  copies = 1 + Sim.below(4)
-  match Sim.below(5) {
-    0 => {
-      spool.run(["REMOVE {part}"])
-      @orders.swap_remove(part)
-      return
-    }
-    1 | 2 => {
-      is_allowed = copies <= order.good
-      expect spool.send("SCRAP {part} {copies}").starts_with("OK") == is_allowed
-      if is_allowed { order.good -= copies }
-    }
-    else => {
-      is_allowed = copies >= order.good + @printing(part)
-      expect spool.send("ORDER {part} {copies}").starts_with("OK") == is_allowed
-      if is_allowed { order.ordered = copies }
-    }
+  copies = 1 + @rng.below(4)
+  verb = @pick(["SCRAP", "ORDER"])
+  reply = spool.send("{verb} {part} {copies}")
+  if not @orders.has(part) {
+    expect reply.starts_with("ERR missing")
+    return
   }
 
-  @orders[part] = order
+  printing = @printing(part)
+  edit order = @orders[part]
+  if verb == "SCRAP" {
+    is_allowed = copies <= order.good
+    expect reply.starts_with(if is_allowed { "OK" } else { "ERR fewer" })
+    if is_allowed { order.good -= copies }
+  } else {
+    is_allowed = copies >= printing + order.good
+    expect reply.starts_with(if is_allowed { "OK" } else { "ERR started" })
+    if is_allowed { order.ordered = copies }
+  }
 }
 
+// Drops the part, or its whole assembly.
+fn Model.drop(edit self, edit spool: Spool, part: Str) {
+  is_whole = @rng.below(2) == 0
+  dropped = @parts_of(assembly_of(part)).filter(other => is_whole or other == part)
+  reply = spool.send(if is_whole { "RETIRE {assembly_of(part)}" } else { "REMOVE {part}" })
+  expect reply.starts_with(if dropped.is_empty() { "ERR missing" } else { "OK" })
+  for other in dropped { @orders.swap_remove(other) }
+}
+
+fn Model.visit(edit self, edit spool: Spool) {
+  name = @pick(students)
+  minutes = 1 + @rng.below(400)
+  expect spool.send_as(student(name), "VISIT +{minutes}m").starts_with("OK")
+  @visits.push_unique((spool.now + 1m * minutes, name))
+}
+
+// One of the students tries to cancel a coming visit, which may not be theirs.
+fn Model.cancel(edit self, edit spool: Spool) {
+  coming = @visits_after(spool.now)
+  if coming.is_empty() { return }
+  visit = (@pick(coming), @pick(students))
+  reply = spool.send_as(student(visit.1), "CANCEL {visit.0}")
+  expect reply.starts_with(if @visits.has(visit) { "OK" } else { "ERR missing" })
+  @visits.retain(other => other != visit)
+}
+
+// Gives a verdict on a recent bed. It names the rest, or up to three pieces, which may repeat, have
+// a verdict already or not exist.
 fn Model.acknowledge(edit self, edit spool: Spool) {
-  if @on_beds.is_empty() { return }
-  piece = @on_beds.remove(Sim.below(@on_beds.size))
-  is_good = Sim.below(3) > 0
-  request = "{if is_good { "GOOD" } else { "FAILED" }} {piece.bed} {piece.number}"
-  for _ in 0..=Sim.below(2) { spool.run([request]) }
+  if @beds.is_empty() { return }
+  occupied = @loads.values().filter(load => load.is_occupied()).map(load => load.bed)
+  bed = @pick(occupied + occupied + @beds.last_items(2))
+  verdict = @pick(["good", "good", "failed"])
+  (machine, pieces) = @pieces_on(bed) else {
+    expect spool.send("{verdict} {bed} 1") == "ERR missing there's no such bed"
+    return
+  }
 
+  is_rest = @rng.below(3) == 0
+  var numbers = List<Int>()
+  if is_rest {
+    for index, piece in pieces {
+      if piece.state == "printing" { numbers.push(index + 1) }
+    }
+  } else {
+    for _ in 0..=@rng.below(3) { numbers.push(1 + @rng.below(pieces.size)) }
+    if @rng.below(10) == 0 { numbers.push(pieces.size + 1) }
+  }
+
+  words = if is_rest { "rest" } else { numbers.map(number => "{number}").join(" ") }
+  request = "{verdict} {bed} {words}"
+  reply = spool.send(request)
+  if numbers.has(pieces.size + 1) {
+    expect reply == "ERR missing there's no such piece"
+  } else if numbers.any(number => not ["printing", verdict].has(pieces[number - 1].state)) {
+    expect reply.starts_with("ERR settled")
+  } else {
+    expect reply.count("state={verdict}") == Set.of(numbers).size
+    if @rng.below(2) == 0 { spool.run([request]) }
+    for number in numbers { @settle(machine, number, verdict) }
+  }
+
+  @check_bed(edit spool, machine)
+}
+
+fn Model.pieces_on(self, bed: Int) -> (Machine, List<Placed>)? {
+  for machine, load in @loads {
+    if load.bed == bed { return (machine, load.pieces) }
+  }
+
+  none
+}
+
+fn Model.settle(edit self, machine: Machine, number: Int, verdict: Str) {
+  edit piece = @loads[machine].pieces[number - 1]
+  if piece.state != "printing" { return }
+  piece.state = verdict
   for _, edit order in @orders {
-    if is_good and order.design == piece.design { order.good += 1 }
+    if verdict == "good" and order.design == piece.design { order.good += 1 }
   }
 }
 
-fn Model.call(edit self, edit spool: Spool, name: parts.Name, material: Str) {
-  lines = spool.send_as(printer(name), "CALL 100x80 {margin} {gap} {warm_up}m {material}")
-    .lines()
-    .map(line => "{line}")
-  if @on_beds.any(piece => piece.printer == name) {
+fn Model.call(edit self, edit spool: Spool, machine: Machine, material: Str) {
+  plate = "{machine.width}x{machine.depth} {machine.margin} {machine.gap}"
+  reply = spool.send_as(printer(machine.name), "CALL {plate} {machine.warm_up}m {material}")
+  lines = reply.lines()
+  @loaded[machine] = material
+  if @loads.get(machine) is some(load) and load.is_occupied() {
     expect field(lines[1], "reason") == "not-unloaded"
     return
   }
 
-  visit = @visits.filter(visit => visit > spool.now).min() else {
+  visit = @visits_after(spool.now).min() else {
     expect field(lines[1], "reason") == "no-visit"
     return
   }
@@ -130,9 +231,8 @@ fn Model.call(edit self, edit spool: Spool, name: parts.Name, material: Str) {
     order = @order(part)
     @waiting(part) > 0
       and order.material == material
-      and max(order.width, order.depth) <= 100 - 2 * margin
-      and min(order.width, order.depth) <= 80 - 2 * margin
-      and spool.now + 1m * (warm_up + order.minutes) <= visit
+      and machine.has_room(order)
+      and spool.now + 1m * (machine.warm_up + order.minutes) <= visit
   })
 
   if printable.is_empty() {
@@ -141,7 +241,7 @@ fn Model.call(edit self, edit spool: Spool, name: parts.Name, material: Str) {
   }
 
   can_complete = printable.any(part => @waiting_in(assembly_of(part)) == 1)
-  finish = spool.now + 1m * (warm_up + @load_bed(name, material, lines))
+  finish = spool.now + 1m * (machine.warm_up + @load_bed(machine, material, lines))
   expect finish <= visit
   expect time.parse(field(lines[1], "finish")) == finish
   expect time.parse(field(lines[1], "unload")) == visit
@@ -153,10 +253,14 @@ fn Model.call(edit self, edit spool: Spool, name: parts.Name, material: Str) {
 }
 
 // Checks a bed's pieces and records them. Returns the minutes that they take.
-fn Model.load_bed(edit self, name: Str, material: Str, lines: [Text]) -> Int {
-  bed = number(lines[1].words().list()[1])
+fn Model.load_bed(edit self, machine: Machine, material: Str, lines: [Str]) -> Int {
+  bed = number(subject(lines[1]))
+  expect not @beds.has(bed)
+  @beds.push(bed)
+  @loads[machine] = Load { bed, pieces: [] }
+
   var areas = List<Area>(), minutes = 0
-  for index, line in lines[2..] {
+  for line in lines[2..] {
     part = field(line, "part")
     order = @order(part)
     expect @waiting(part) > 0 and number(field(line, "design")) == order.design
@@ -166,61 +270,122 @@ fn Model.load_bed(edit self, name: Str, material: Str, lines: [Text]) -> Int {
     (width, depth) = pair(field(line, "size"), "x")
     is_turned = field(line, "turned") == "yes"
     expect (order.width, order.depth) == if is_turned { (depth, width) } else { (width, depth) }
-    expect x >= margin and y >= margin and x + width <= 100 - margin and y + depth <= 80 - margin
+    expect machine.margin <= x and x + width <= machine.width - machine.margin
+    expect machine.margin <= y and y + depth <= machine.depth - machine.margin
     for other in areas {
       across = max(x, other.x) - min(x + width, other.x + other.width)
       along = max(y, other.y) - min(y + depth, other.y + other.depth)
-      expect max(across, along) >= gap
+      expect max(across, along) >= machine.gap
     }
 
     areas.push(Area { x, y, width, depth })
     minutes += order.minutes
-    @on_beds.push(Placed { bed, number: index + 1, printer: name, part, design: order.design })
+    @loads[machine].pieces.push(Placed { part, design: order.design })
   }
 
   minutes
 }
 
-fn Model.check_counts(self, edit spool: Spool, assembly: Str) {
-  names = @parts_of(assembly)
-  listing = spool.send("PARTS {assembly}")
-  lines = listing.lines()[1..]
-  expect lines.size == names.size
-  for index, part in names {
-    order = @order(part)
-    expect lines[index].ends_with(
-      "ordered={order.ordered} good={order.good} printing={@printing(part)} waiting={@waiting(part)}"
-    )
+// ## Listings
+
+fn Model.check_counts(self, edit spool: Spool) {
+  var ready = List<Text>()
+  for assembly in assemblies {
+    names = @parts_of(assembly)
+    lines = spool.list("PARTS {assembly}")
+    expect lines.size == names.size
+    for index, part in names {
+      order = @order(part)
+      expect lines[index].ends_with(
+        "ordered={order.ordered} good={order.good} printing={@printing(part)} waiting={@waiting(part)}"
+      )
+    }
+
+    if not names.is_empty() and names.all(part => @order(part).good == @order(part).ordered) {
+      ready.push(assembly)
+    }
   }
 
-  is_ready = not names.is_empty() and names.all(part => @order(part).good == @order(part).ordered)
-  expect spool.send("READY").contains("assembly {assembly} ") == is_ready
+  expect spool.list("READY").map(line => subject(line)) == ready
 }
 
-test "a season of random requests agrees with the model" {
-  set_time_limit(120s)
-  simulate(() => {
-    var spool = Spool {}, model = Model {}
-    assemblies = ["arm", "lift", "wheel"]
-    for _ in 0..150 {
-      part = "{assemblies[Sim.below(3)]}/{["a", "b"][Sim.below(2)]}"
-      match Sim.below(16) {
-        0 | 1 => model.design(edit spool, part)
-        2 => model.change_order(edit spool, part)
-        3 => {
-          minutes = 1 + Sim.below(400)
-          spool.run(["VISIT +{minutes}m"])
-          model.visits.push(spool.now + 1m * minutes)
-        }
-        4 => spool.now += 1m * Sim.below(200)
-        5..=9 => {
-          material = ["pla", "pla", "petg"][Sim.below(3)]
-          model.call(edit spool, ["prusa", "ender", "voron"][Sim.below(3)], material)
-        }
-        else => model.acknowledge(edit spool)
-      }
+fn Model.check_bed(self, edit spool: Spool, machine: Machine) {
+  lines = spool.list("BED {machine.name}")[1..]
+  pieces = @loads[machine].pieces
+  expect lines.size == pieces.size
+  for index, piece in pieces {
+    is_current = @orders.get(piece.part)?.design == piece.design
+    expect field(lines[index], "part") == piece.part
+    expect lines[index].ends_with(
+      if is_current { "state={piece.state}" } else { "state={piece.state} superseded=yes" }
+    )
+  }
+}
 
-      for assembly in assemblies { model.check_counts(edit spool, assembly) }
+fn Model.check_visits(self, edit spool: Spool) {
+  listed = spool.list("VISITS").map(line => (time.parse(subject(line)), field(line, "student")))
+  expect listed == @visits
+    .filter(visit => visit.0 > spool.now)
+    .sorted()
+    .map(((at, name)) => (some(at), "{name}"))
+}
+
+fn Model.check_stuck(self, edit spool: Spool) {
+  var stuck = List<(Text, Text)>()
+  for part in assemblies.flat_map(assembly => @parts_of(assembly)) {
+    if @waiting(part) > 0 and @obstacle(@order(part), spool.now) is some(reason) {
+      stuck.push((part, reason))
     }
-  })
+  }
+
+  expect spool.list("STUCK").map(line => (subject(line), field(line, "reason"))) == stuck
 }
+
+fn Model.obstacle(self, order: Order, now: Moment) -> Text? {
+  if @loaded.is_empty() { return "no-printer" }
+  large_enough = @loaded.keys().filter(machine => machine.has_room(order))
+  if large_enough.is_empty() { return "too-big" }
+  suitable = large_enough.filter(machine => @loaded[machine] == order.material)
+  if suitable.is_empty() { return "not-loaded" }
+
+  // A bed can start now or at any visit, and has to finish by the visit after that.
+  for start in [now] + @visits_after(now) {
+    next = @visits_after(start).min() else continue
+    if suitable.any(machine => start + 1m * (machine.warm_up + order.minutes) <= next) {
+      return none
+    }
+  }
+
+  "no-time"
+}
+
+fn play_season(seed: u64) {
+  var spool = Spool {}, model = Model { rng: random.new(seed) }
+  for _ in 0..150 {
+    part = "{model.pick(assemblies)}/{model.pick(["a", "b"])}"
+    match model.rng.below(32) {
+      0..=4 => model.design(edit spool, part)
+      5..=7 => model.change_order(edit spool, part)
+      8 => model.drop(edit spool, part)
+      9..=11 => model.visit(edit spool)
+      12 => model.cancel(edit spool)
+      13 | 14 => spool.now += 1m * model.rng.below(200)
+      15..=22 => model.call(edit spool, model.pick(Machine.all), model.pick(materials))
+      23 | 24 => {
+        model.check_visits(edit spool)
+        model.check_stuck(edit spool)
+      }
+      else => model.acknowledge(edit spool)
+    }
+
+    model.check_counts(edit spool)
+  }
+}
+
+// Even a quick `stet test` plays all of these. `--for` keeps trying new ones in the test below.
+test "200 seasons of random requests agree with the model" {
+  set_time_limit(120s)
+  play_season(u64(each(0..200)))
+}
+
+test "a season from any seed agrees with the model" (seed: u64) { play_season(seed) }

@@ -21,8 +21,8 @@
 ## Other rules
 - A bed first takes each assembly whose waiting copies can all go on it, starting with the one that
   has the least print time left, and in a tie the one with the oldest waiting design. What's left is
-  filled in the same order, with each assembly's longest prints first. So a steady flow of small
-  assemblies keeps a large one waiting.
+  filled in the same order, with each assembly's longest prints first, then its largest, and then by
+  name. So a steady flow of small assemblies keeps a large one waiting.
 - The packing is greedy, so it can miss an arrangement that would have fitted. It also stops looking
   for whole assemblies once it has tried 50,000 copies in vain.
 - A bed takes its warm-up plus the sum of its pieces' times, and may finish exactly at the visit.

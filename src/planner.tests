@@ -1,6 +1,7 @@
+import random
 import ./beds { Setup }
 import ./geometry { Footprint, Plate }
-import ./helpers { spool_after }
+import ./helpers { printer, Spool, spool_after }
 
 // Returns the names of the pieces that go on a 100 mm square plate, which takes 10 minutes to warm
 // up and has PLA loaded.
@@ -45,3 +46,120 @@ test "an assembly that needs several beds starts with its longest print" {
 }
 
 test "a bed has at most 500 pieces" { expect plan(100h, ["arm/bead 1x1 pla 1m 1000"]).size == 500 }
+
+// ## The order, against a plain planner
+// Every part here is a strip as wide as the plate, and too long to be turned. Strips fit exactly
+// when their depths add up to no more than the plate's, so the plain planner needs no packer, and
+// can say just what NOTES.md puts on each bed.
+
+const plate_depth = 40
+
+data Strip {
+  assembly: Text,
+  name: Text,
+  design: Int,
+  depth: Int,
+  is_pla: Bool,
+  minutes: Int,
+  waiting: Int,
+}
+
+// What a bed has left.
+data Room { depth: Int, minutes: Int }
+
+// Adds each of the copies that fits, and returns their names.
+fn Room.fill(edit self, copies: [Strip]) -> List<Text> {
+  var names = List<Text>()
+  for strip in copies {
+    if strip.is_pla and strip.depth <= @depth and strip.minutes <= @minutes {
+      @depth -= strip.depth
+      @minutes -= strip.minutes
+      names.push(strip.name)
+    }
+  }
+
+  names
+}
+
+// Returns each assembly's waiting copies, in the order that assemblies are favored.
+fn plain_queue(strips: [Strip]) -> List<List<Strip>> {
+  copies = strips.flat_map(strip => List.filled(strip.waiting, strip))
+  copies
+    .group_by(strip => strip.assembly)
+    .values()
+    .sorted_by(
+      group => (
+        group.sum(strip => strip.minutes),
+        group.min_by(strip => strip.design)?.design else 0,
+      )
+    )
+}
+
+// Returns the names of a bed's pieces.
+fn plain_plan(strips: [Strip], minutes: Int) -> List<Text> {
+  var room = Room { depth: plate_depth, minutes }, names = List<Text>(), singles = List<Strip>()
+  for copies in plain_queue(strips) {
+    var trial = copy room
+    added = trial.fill(copies)
+    if added.size == copies.size {
+      room = copy trial
+      names += added
+    } else {
+      singles += copies.sorted_by(strip => (-strip.minutes, -strip.depth, strip.name))
+    }
+  }
+
+  names + room.fill(singles)
+}
+
+// Submits a part, or revises it. Its numbers come from few values, so that ties are common.
+fn design_strip(
+  edit spool: Spool,
+  edit strips: Map<Text, Strip>,
+  edit rng: random.Rng,
+  design: Int,
+) {
+  assembly = ["arm", "base", "claw", "drum", "lift", "wheel"][rng.below(6)]
+  name = "{assembly}/{rng.below(3)}"
+  (depth, minutes, copies) = (1 + rng.below(12), 10 * (1 + rng.below(3)), 1 + rng.below(3))
+  is_pla = rng.below(8) > 0
+  words = "{name} 100x{depth} {if is_pla { "pla" } else { "tpu" }} {minutes}m"
+  if strips.has(name) {
+    spool.run(["REVISE {words}", "ORDER {name} {copies}"])
+  } else {
+    spool.run(["SUBMIT {words} {copies}"])
+  }
+
+  strips[name] = Strip { assembly, name, design, depth, is_pla, minutes, waiting: copies }
+}
+
+// Plans ten beds. Each has new parts and failed pieces to choose from, in assemblies that may be
+// partly good or printing.
+fn compare_beds(seed: u64) {
+  var spool = Spool {}, strips = Map<Text, Strip>(), rng = random.new(seed), designs = 0, beds = 0
+  for round in 0..10 {
+    for _ in 0..rng.below(7) {
+      designs += 1
+      design_strip(edit spool, edit strips, edit rng, designs)
+    }
+
+    minutes = 10 * (1 + rng.below(24))
+    spool.run(["VISIT +{5 + minutes}m"])
+    reply = spool.send_as(printer("printer-{round}"), "CALL 100x{plate_depth} 0 0 5m pla")
+    names = reply.lines()[2..].map(line => "{line.words().list()[2].trim_prefix("part=")}")
+    expect names.sorted() == plain_plan(strips.values(), minutes).sorted()
+
+    if not names.is_empty() { beds += 1 }
+    for index, name in names {
+      verdict = ["GOOD", "FAILED", ""][rng.below(3)]
+      if verdict != "" { spool.run(["{verdict} {beds} {index + 1}"]) }
+      if verdict != "FAILED" { strips[name].waiting -= 1 }
+    }
+
+    spool.now += 1m * (5 + minutes)
+  }
+}
+
+test "each bed has just the pieces that a plain planner would choose" {
+  compare_beds(u64(each(0..200)))
+}

@@ -11,3 +11,19 @@ pub fn Assembly.is_ready(self) -> Bool {
 
   @members.all(member => member.part.good == member.part.ordered)
 }
+
+// Returns the assemblies in the order that their first members come in.
+pub fn by_assembly(members: [Member]) -> List<Assembly> {
+  claim every member in members {
+    any assembly in result { assembly.name == member.name.assembly }
+  }
+
+  claim every assembly in result {
+    not assembly.members.is_empty()
+      and assembly.members == members.filter(member => member.name.assembly == assembly.name)
+  }
+
+  members
+    .group_by(member => member.name.assembly)
+    .map((name, group) => Assembly { name, members: group })
+}

@@ -10,9 +10,7 @@ pub fn run(state: State, context: Context, query: Query) -> List<Text> {
   match query {
     :help => Verb.all.map(verb => verb.usage())
     :assemblies => state.assemblies().map(assembly => replies.assembly_line(assembly))
-    :ready => state.assemblies()
-      .filter(assembly => assembly.is_ready())
-      .map(assembly => replies.assembly_line(assembly))
+    :ready => state.ready_assemblies().map(assembly => replies.assembly_line(assembly))
     :parts(name) =>
       state.assembly(name).members.map(member => replies.part_line(member.name, member.part))
     :stuck => stuck_lines(state, context.now)

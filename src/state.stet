@@ -4,7 +4,7 @@ part bookkeeping
 
 import server/saved_state
 import server/store
-import ./assemblies { Assembly, Member }
+import ./assemblies { Assembly, by_assembly, Member }
 import ./beds { Bed, BedId, Draft, Piece, Selection, Setup }
 import ./parts { Copies, Design, DesignId, Name, Part, PartName, Verdict }
 import ./planner
@@ -105,7 +105,30 @@ fn State.new_design_id(edit self) -> DesignId {
 
 // ## Assemblies
 
+// Whether the assembly holds every part that's saved under its name, as it is now, and no others.
+spec fn State.is_whole(self, assembly: Assembly) -> Bool {
+  not assembly.members.is_empty()
+    and every member in assembly.members {
+      member.name.assembly == assembly.name and @parts.row(key_of(member.name)) == member.part
+    }
+    and every key: PartKey {
+      if key.0 == assembly.name and @parts.row(key) is not none {
+        any member in assembly.members { key_of(member.name) == key }
+      }
+    }
+}
+
+// Whether some parts are saved under this name, and every copy of each is good.
+spec fn State.is_finished(self, name: Name) -> Bool {
+  (any key: PartKey { key.0 == name and @parts.row(key) is not none }) and every key: PartKey {
+    if key.0 == name and @parts.row(key) is some(part) { part.good == part.ordered }
+  }
+}
+
 pub fn State.assembly(self, name: Name) -> Assembly {
+  claim succeeds == any key: PartKey { key.0 == name and @parts.row(key) is not none }
+  claim if succeeds { result.name == name and @is_whole(result) }
+
   members =
     @parts.all().under(name).to_list().map(((key, part)) => Member { name: name_of(key), part })
   if members.is_empty() { fail Rejection.missing("assembly") }
@@ -120,17 +143,40 @@ pub fn State.remove_assembly(edit self, name: Name) {
 
 // Returns them in order of their names.
 pub fn State.assemblies(self) -> List<Assembly> {
-  var found = List<Assembly>()
-  for row in @parts.all() {
-    name = name_of(row.key())
-    if found.last()?.name != name.assembly {
-      found.push(Assembly { name: name.assembly, members: [] })
-    }
-
-    found[found.size - 1].members.push(Member { name, part: row.value() })
+  claim every assembly in result { @is_whole(assembly) }
+  claim every assembly in result { assembly.is_ready() == @is_finished(assembly.name) } by {
+    @ready_means_finished(assembly)
   }
 
-  found
+  claim every key: PartKey {
+    if @parts.row(key) is not none {
+      any assembly in result { assembly.name == key.0 }
+    }
+  }
+
+  members = @parts.all().to_list().map(((key, part)) => Member { name: name_of(key), part })
+  prove every member in members { @parts.row(key_of(member.name)) == member.part }
+  prove every key: PartKey {
+    if @parts.row(key) is not none {
+      any member in members { key_of(member.name) == key }
+    }
+  }
+
+  by_assembly(members)
+}
+
+pub fn State.ready_assemblies(self) -> List<Assembly> {
+  claim every name: Name {
+    @is_finished(name) == any assembly in result { assembly.name == name }
+  }
+
+  @assemblies().filter(assembly => assembly.is_ready())
+}
+
+proof fn State.ready_means_finished(self, assembly: Assembly) {
+  require @is_whole(assembly)
+  claim assembly.is_ready() == @is_finished(assembly.name)
+  prove @parts.row(key_of(assembly.members[0].name)) is not none
 }
 
 // ## Visits

@@ -23,6 +23,14 @@ pub data Piece {
   verdict: Verdict? = none,  // It counts as printing until a student gives one.
 }
 
+// Whether the piece is an unacknowledged copy of the member's design.
+pub spec fn Piece.is_new_copy_of(self, member: Member) -> Bool {
+  @name == member.name
+    and @design_id == member.part.design_id
+    and @design == member.part.design
+    and @verdict is none
+}
+
 pub type Bed {
   pub readonly id: BedId,
   pub readonly setup: Setup,
@@ -126,9 +134,7 @@ pub fn Draft.add(edit self, member: Member) -> Bool {
   claim if result {
     @pieces.last() is some(piece)
       and @pieces == old @pieces + [piece]
-      and piece.name == member.name
-      and piece.design_id == member.part.design_id
-      and piece.design == member.part.design
+      and piece.is_new_copy_of(member)
   }
 
   design = member.part.design
@@ -146,6 +152,8 @@ pub fn Draft.to_bed(self, id: BedId) -> Bed? {
   claim if result is some(bed) {
     bed.setup == @setup and bed.start == @start and bed.unload == @unload and bed.pieces == @pieces
   }
+
+  claim if result is some(bed) { bed.id == id }
 
   if @pieces.is_empty() { return none }
   Bed { id, setup: @setup, start: @start, unload: @unload, pieces: @pieces }

@@ -41,6 +41,11 @@ pub type Part {
 
 pub Part is store.Row
 
+// Whether they differ only in how far along their copies are.
+pub spec fn Part.is_same_order(self, other: Part) -> Bool {
+  @design_id == other.design_id and @design == other.design and @ordered == other.ordered
+}
+
 pub fn Part.new(design_id: DesignId, design: Design, ordered: Copies) -> Part {
   claim result.design_id == design_id and result.design == design
   claim result.ordered == ordered and result.waiting == ordered

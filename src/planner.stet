@@ -1,7 +1,7 @@
 // Chooses which waiting copies go on a bed. Draft refuses any piece that would break a rule, so the
 // choices here can only make a bed more or less useful.
 import ./assemblies { Assembly, Member }
-import ./beds { Draft }
+import ./beds { Draft, Piece }
 
 // Every other change waits while a bed is planned. So once assemblies with this many copies in all
 // have been packed in vain, the rest are left to the second pass. A club never comes near it.
@@ -11,11 +11,22 @@ const max_wasted_copies = 50_000
 // Then it fills what's left with single copies. Both passes begin with the assembly that has the
 // least printing left.
 pub fn fill(edit draft: Draft, assemblies: [Assembly]) {
-  claim draft.setup == old draft.setup
-  claim draft.start == old draft.start and draft.unload == old draft.unload
+  claim is_built_on(draft, old draft)
+  claim every piece in added_to(old draft, draft) { is_wanted(piece, assemblies) }
+
+  queue = nearest_first(assemblies)
+  incomplete = add_whole_assemblies(edit draft, queue)
+  add_single_copies(edit draft, incomplete)
+}
+
+// Returns the assemblies that it left out.
+fn add_whole_assemblies(edit draft: Draft, queue: [Assembly]) -> List<Assembly> {
+  claim is_built_on(draft, old draft)
+  claim every piece in added_to(old draft, draft) { is_wanted(piece, queue) }
+  claim every assembly in result { queue.has(assembly) }
 
   var incomplete = List<Assembly>(), wasted_copies = 0
-  for assembly in take nearest_first(assemblies) {
+  for assembly in queue {
     if wasted_copies < max_wasted_copies and is_worth_packing(draft, assembly) {
       if with_all_of(draft, assembly) is some(fuller) {
         draft = fuller
@@ -28,24 +39,40 @@ pub fn fill(edit draft: Draft, assemblies: [Assembly]) {
     incomplete.push(assembly)
   }
 
-  for edit assembly in incomplete {
+  incomplete
+}
+
+fn add_single_copies(edit draft: Draft, queue: [Assembly]) {
+  claim is_built_on(draft, old draft)
+  claim every piece in added_to(old draft, draft) { is_wanted(piece, queue) }
+
+  for assembly in queue {
     // A long print may not fit in the next bed's time, so it goes ahead of the short ones.
-    assembly.members.sort_by(member => -member.part.design.minutes)
-    for member in assembly.members { _ = add_waiting_copies(edit draft, member) }
+    for member in assembly.members.sorted_by(member => -member.part.design.minutes) {
+      _ = add_waiting_copies(edit draft, member)
+    }
   }
 }
 
 // Returns the assemblies that have copies waiting, with only those parts, largest first.
 fn nearest_first(assemblies: [Assembly]) -> List<Assembly> {
-  var queue = List<Assembly>()
-  for assembly in assemblies {
-    var members = assembly.members.filter(member => member.part.waiting > 0)
-    members.sort_by(member => -member.part.design.footprint.area())
-    if not members.is_empty() { queue.push(Assembly { name: assembly.name, members }) }
+  claim every entry in result {
+    any assembly in assemblies { entry == waiting_parts(assembly) }
   }
 
+  var queue = assemblies.map(assembly => waiting_parts(assembly))
+  queue.retain(assembly => not assembly.members.is_empty())
   queue.sort_by(assembly => (waiting_minutes(assembly), oldest_design(assembly)))
   queue
+}
+
+fn waiting_parts(assembly: Assembly) -> Assembly {
+  claim never panics
+  claim every member in result.members { assembly.members.has(member) }
+
+  var members = assembly.members.filter(member => member.part.waiting > 0)
+  members.sort_by(member => -member.part.design.footprint.area())
+  Assembly { name: assembly.name, members }
 }
 
 fn waiting_copies(assembly: Assembly) -> Int { assembly.members.sum(member => member.part.waiting) }
@@ -68,7 +95,8 @@ fn is_worth_packing(draft: Draft, assembly: Assembly) -> Bool {
 // Returns the draft with all of an assembly's waiting copies added, or none if one doesn't fit.
 fn with_all_of(draft: Draft, assembly: Assembly) -> Draft? {
   claim if result is some(fuller) {
-    fuller.setup == draft.setup and fuller.start == draft.start and fuller.unload == draft.unload
+    is_built_on(fuller, draft)
+      and every piece in added_to(draft, fuller) { is_wanted_by(piece, assembly) }
   }
 
   var trial = copy draft
@@ -81,12 +109,34 @@ fn with_all_of(draft: Draft, assembly: Assembly) -> Draft? {
 
 // Adds as many as fit, and returns whether they all did.
 fn add_waiting_copies(edit draft: Draft, member: Member) -> Bool {
-  claim draft.setup == old draft.setup
-  claim draft.start == old draft.start and draft.unload == old draft.unload
+  claim is_built_on(draft, old draft)
+  claim every piece in added_to(old draft, draft) { piece.is_new_copy_of(member) }
 
   for _ in 0..member.part.waiting {
     if not draft.add(member) { return false }
   }
 
   true
+}
+
+// ## The terms that the claims are stated in
+
+// Whether it's the same bed as the earlier draft, with any further pieces at the end.
+pub spec fn is_built_on(later: Draft, earlier: Draft) -> Bool {
+  later.setup == earlier.setup
+    and later.start == earlier.start
+    and later.unload == earlier.unload
+    and earlier.pieces.is_prefix_of(later.pieces)
+}
+
+pub spec fn added_to(earlier: Draft, later: Draft) -> [Piece] {
+  later.pieces[min(earlier.pieces.size, later.pieces.size)..]
+}
+
+pub spec fn is_wanted(piece: Piece, assemblies: [Assembly]) -> Bool {
+  any assembly in assemblies { is_wanted_by(piece, assembly) }
+}
+
+pub spec fn is_wanted_by(piece: Piece, assembly: Assembly) -> Bool {
+  any member in assembly.members { piece.is_new_copy_of(member) }
 }

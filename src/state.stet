@@ -16,6 +16,8 @@ pub const max_visits = 2_000
 // The assembly's name comes first, so that its parts are next to each other.
 type PartKey = (Name, Name)
 
+type PartTable = store.Table<PartKey, Part>
+
 fn key_of(name: PartName) -> PartKey { (name.assembly, name.part) }
 fn name_of(key: PartKey) -> PartName { PartName { assembly: key.0, part: key.1 } }
 
@@ -229,6 +231,21 @@ pub fn State.call_in(edit self, printer: Name, setup: Setup, now: Moment) -> Ass
       and @beds.row(printer) == bed
   }
 
+  // Each piece is of its part's saved design, so Bed's claims are about what was ordered.
+  claim if result is :print(bed) {
+    every piece in bed.pieces {
+      (old @parts).row(key_of(piece.name)) is some(part)
+        and piece.is_new_copy_of(Member { name: piece.name, part })
+    }
+  }
+
+  // One copy goes from waiting to printing for each piece, and no other count changes.
+  claim if result is :print(bed) {
+    have_started(old @parts, @parts, bed.pieces) and @beds.differs_only_at(old @beds, printer)
+  } else {
+    identical(@beds, old @beds) and identical(@parts, old @parts)
+  }
+
   // Nothing is printed on top of a piece that nobody has acknowledged.
   claim if (old @beds).row(printer) is some(bed)
       and bed.pieces.any(piece => piece.verdict is none) {
@@ -243,14 +260,33 @@ pub fn State.call_in(edit self, printer: Name, setup: Setup, now: Moment) -> Ass
   planner.fill(edit draft, @assemblies())
   bed = draft.to_bed(BedId(@beds_made + 1)) else return :nothing_fits(unload)
 
-  for piece in bed.pieces {
-    is_found = @parts.update(key_of(piece.name), part => part.start_copy())
-    if not is_found { panic("the planner only places the parts that it's given") }
-  }
-
+  start_copies(edit @parts, bed.pieces)
   @beds_made += 1
   @beds.put(printer, bed)
   :print(bed)
+}
+
+fn start_copies(edit parts: PartTable, pieces: [Piece]) {
+  claim have_started(old parts, parts, pieces)
+
+  for done, piece in pieces {
+    invariant have_started(old parts, parts, pieces[..done])
+
+    is_found = parts.update(key_of(piece.name), part => part.start_copy())
+    if not is_found { panic("the planner only places the parts that it's given") }
+  }
+}
+
+spec fn have_started(before: PartTable, after: PartTable, pieces: [Piece]) -> Bool {
+  after.has_same_origin(before) and every key: PartKey {
+    match (before.row(key), after.row(key)) {
+      (some(was), some(part)) => part.is_same_order(was)
+        and part.good == was.good
+        and part.printing == was.printing + pieces.count(piece => key_of(piece.name) == key)
+      (none, none) => true
+      else => false
+    }
+  }
 }
 
 // `bed` is the one that it's printing, or that's waiting to be unloaded.

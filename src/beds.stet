@@ -62,14 +62,38 @@ pub fn Bed.finish(self) -> Moment {
 
 pub fn Bed.is_unloaded(self) -> Bool { @pieces.all(piece => piece.verdict is not none) }
 
+// Whether they differ at most in their pieces, of which they have the same number.
+pub spec fn Bed.is_same_run(self, other: Bed) -> Bool {
+  @id == other.id
+    and @setup == other.setup
+    and @start == other.start
+    and @unload == other.unload
+    and @pieces.size == other.pieces.size
+}
+
+// The number of pieces of one design that have this verdict.
+pub spec fn Bed.tally(self, name: PartName, design_id: DesignId, verdict: Verdict?) -> Int {
+  @pieces.count(
+    piece => piece.name == name and piece.design_id == design_id and piece.verdict == verdict
+  )
+}
+
 // Returns false if the piece already had this verdict, so that a repeat isn't counted twice.
 pub fn Bed.acknowledge(edit self, index: Size, verdict: Verdict) -> Bool {
   require index < @pieces.size
-  claim @id == old @id and @pieces.size == old @pieces.size
   claim fails == ((old @pieces)[index].verdict is some(earlier) and earlier != verdict)
   claim if succeeds {
     result == ((old @pieces)[index].verdict is none) and @pieces[index].verdict == verdict
   }
+
+  // Nothing else about the bed changes.
+  claim @is_same_run(old self)
+  claim @pieces
+    == if fails {
+      old @pieces
+    } else {
+      (old @pieces).with_item_at(index, Piece { ..(old @pieces)[index], verdict })
+    }
 
   if @pieces[index].verdict is some(earlier) {
     if earlier != verdict { fail Rejection.settled(index + 1, earlier.name) }
@@ -83,7 +107,45 @@ pub fn Bed.acknowledge(edit self, index: Size, verdict: Verdict) -> Bool {
 // Pieces are numbered from 1. `rest` is those that haven't been acknowledged.
 pub type Selection = numbered(List<Int>) | rest
 
+pub spec fn Selection.picks(self, index: Int, piece: Piece) -> Bool {
+  match self {
+    :numbered(numbers) => any number in numbers { number == index + 1 }
+    :rest => piece.verdict is none
+  }
+}
+
+pub spec fn Bed.has_all(self, selection: Selection) -> Bool {
+  if selection is :numbered(numbers) {
+    every number in numbers { 1 <= number <= @pieces.size }
+  } else {
+    true
+  }
+}
+
+// Whether the selected pieces all exist, and none has the opposite verdict.
+pub spec fn Bed.can_take(self, selection: Selection, verdict: Verdict) -> Bool {
+  @has_all(selection) and every index, piece in @pieces {
+    if selection.picks(index, piece) { piece.verdict is none or piece.verdict == verdict }
+  }
+}
+
+// Whether it's the earlier bed with this verdict on the selected pieces, and no other change.
+pub spec fn Bed.has_taken(self, earlier: Bed, selection: Selection, verdict: Verdict) -> Bool {
+  @is_same_run(earlier) and every index, piece in earlier.pieces {
+    @pieces[index] == if selection.picks(index, piece) { Piece { ..piece, verdict } } else { piece }
+  }
+}
+
 pub fn Bed.indexes_of(self, selection: Selection) -> List<Size> {
+  claim succeeds == @has_all(selection)
+  claim if succeeds {
+    every index in result { index < @pieces.size }
+  }
+
+  claim if succeeds {
+    every index, piece in @pieces { result.has(index) == selection.picks(index, piece) }
+  }
+
   var indexes = List<Size>()
   match selection {
     :numbered(numbers) => for number in numbers {

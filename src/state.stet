@@ -320,20 +320,96 @@ pub fn State.acknowledge(
 ) -> List<NumberedPiece> {
   claim keeps_designs(old self, self)
 
-  (printer, found) =
-    @beds.all().to_list().first_where(((_, bed)) => bed.id == id) else fail Rejection.missing("bed")
-  var bed = copy found, acknowledged = List<NumberedPiece>()
-  for index in found.indexes_of(selection) {
+  // The selected pieces get the verdict, and their parts' counts follow. Nothing else changes.
+  claim if succeeds {
+    any printer: Name {
+      (old @beds).row(printer) is some(was)
+        and @beds.row(printer) is some(bed)
+        and was.id == id
+        and was.can_take(selection, verdict)
+        and bed.has_taken(was, selection, verdict)
+        and @beds.differs_only_at(old @beds, printer)
+        and follow_verdicts(old @parts, @parts, was, bed)
+    }
+  }
+
+  // It's refused only if the bed isn't there, or can't take the verdict.
+  claim if fails {
+    (every printer: Name { (old @beds).row(printer)?.id != id }) or any printer: Name {
+      (old @beds).row(printer) is some(was)
+        and was.id == id
+        and not was.can_take(selection, verdict)
+    }
+  }
+
+  (printer, found) = @find_bed(id) else fail Rejection.missing("bed")
+  var bed = copy found
+  acknowledged = settle(edit @parts, edit bed, selection, verdict)
+  @beds.put(printer, bed)
+  acknowledged
+}
+
+fn State.find_bed(self, id: BedId) -> (Name, Bed)? {
+  claim match result {
+    some((printer, bed)) => @beds.row(printer) == bed and bed.id == id
+    none => every printer: Name { @beds.row(printer)?.id != id }
+  }
+
+  @beds.all().to_list().first_where(((_, bed)) => bed.id == id)
+}
+
+fn settle(
+  edit parts: PartTable,
+  edit bed: Bed,
+  selection: Selection,
+  verdict: Verdict,
+) -> List<NumberedPiece> {
+  claim succeeds == (old bed).can_take(selection, verdict)
+  claim if succeeds { bed.has_taken(old bed, selection, verdict) }
+  claim follow_verdicts(old parts, parts, old bed, bed)
+
+  indexes = bed.indexes_of(selection)
+  var acknowledged = List<NumberedPiece>()
+  for done, index in indexes {
+    invariant bed.is_same_run(old bed)
+    invariant every i, piece in (old bed).pieces {
+      if indexes[..done].has(i) {
+        bed.pieces[i] == Piece { ..piece, verdict }
+          and (piece.verdict is none or piece.verdict == verdict)
+      } else {
+        bed.pieces[i] == piece
+      }
+    }
+
+    invariant follow_verdicts(old parts, parts, old bed, bed)
+
     is_new = bed.acknowledge(index, verdict)
     piece = bed.pieces[index]
     if is_new {
       // This does nothing if the part has been removed.
-      _ = @parts.update(key_of(piece.name), part => part.finish_copy(piece.design_id, verdict))
+      _ = parts.update(key_of(piece.name), part => part.finish_copy(piece.design_id, verdict))
     }
 
     acknowledged.push(NumberedPiece { number: index + 1, piece })
   }
 
-  @beds.put(printer, bed)
   acknowledged
+}
+
+// Whether each part gained a good copy for each newly good piece of its current design, and a
+// waiting one for each newly failed piece of it, and is otherwise as it was.
+spec fn follow_verdicts(before: PartTable, after: PartTable, earlier: Bed, later: Bed) -> Bool {
+  after.has_same_origin(before) and every key: PartKey {
+    match (before.row(key), after.row(key)) {
+      (some(was), some(part)) => {
+        (name, id) = (name_of(key), part.design_id)
+        part.is_same_order(was)
+          and part.good - was.good == later.tally(name, id, :good) - earlier.tally(name, id, :good)
+          and part.waiting - was.waiting
+            == later.tally(name, id, :failed) - earlier.tally(name, id, :failed)
+      }
+      (none, none) => true
+      else => false
+    }
+  }
 }

@@ -6,10 +6,12 @@ pub State is saved_state.Stored {
   fn rules(before: State, after: State, edit tx: saved_state.Tx) {
     beds_were_unloaded = after.beds.all_changes(before.beds, (_, earlier, later) => {
       bed = earlier else return true
-      bed.is_unloaded() or later?.id == bed.id
+      bed.is_unloaded() or (later is some(now) and only_gained_verdicts(bed, now))
     })
 
-    tx.guard_rule("a bed stays until all of its pieces are acknowledged", beds_were_unloaded)
+    kept_beds =
+      tx.keeps_rule("a bed stays until all of its pieces are acknowledged", beds_were_unloaded)
+    proved require kept_beds
 
     // This is what keeps a superseded piece from being taken for a current one.
     designs_are_new = after.designs_made >= before.designs_made
@@ -26,7 +28,23 @@ pub State is saved_state.Stored {
     proved require kept_designs
 
     tx.guard_rule("the printing copies are those on the beds", printing_matches_beds(before, after))
-    tx.guard_rule("each good copy was a good piece of that design", good_was_printed(before, after))
+    tx.guard_rule(
+      "good copies follow the good pieces of that design",
+      good_follows_pieces(before, after),
+    )
+
+    // This is what keeps a late verdict off another bed, and a piece from being counted twice.
+    verdicts_are_final = after.beds_made >= before.beds_made
+      and after.beds.all_changes(before.beds, (_, earlier, later) => {
+        bed = later else return true
+        is_new = before.beds_made < Int(bed.id) <= after.beds_made
+          and bed.pieces.all(piece => piece.verdict is none)
+        is_new or (earlier is some(was) and only_gained_verdicts(was, bed))
+      })
+
+    kept_verdicts =
+      tx.keeps_rule("a bed only gains verdicts, or has a new number and none", verdicts_are_final)
+    proved require kept_verdicts
   }
 }
 
@@ -39,6 +57,16 @@ spec fn keeps_designs(before: State, after: State) -> Bool {
         and was.design == part.design
     }
   }
+}
+
+fn only_gained_verdicts(earlier: Bed, later: Bed) -> Bool {
+  (later.id, later.setup, later.start, later.unload)
+      == (earlier.id, earlier.setup, earlier.start, earlier.unload)
+    and later.pieces.size == earlier.pieces.size
+    and every index, piece in earlier.pieces {
+      now = later.pieces[index]
+      now == piece or Piece { ..now, verdict: none } == piece
+    }
 }
 
 fn printing_matches_beds(before: State, after: State) -> Bool {
@@ -55,7 +83,8 @@ fn printing_matches_beds(before: State, after: State) -> Bool {
   })
 }
 
-fn good_was_printed(before: State, after: State) -> Bool {
+// Only a change that leaves the beds alone, as SCRAP does, may take good copies away.
+fn good_follows_pieces(before: State, after: State) -> Bool {
   var newly_good = List<Piece>()
   for (printer, bed) in after.beds.all().to_list() {
     earlier = before.beds.get(printer) else continue
@@ -66,10 +95,11 @@ fn good_was_printed(before: State, after: State) -> Bool {
   }
 
   gained = count_by_design(newly_good)
+  may_scrap = after.beds.all_changes(before.beds, (_, _, _) => false)
   after.parts.all_changes(before.parts, (_, earlier, later) => {
     part = later else return true
     kept = if earlier is some(was) and was.design_id == part.design_id { was.good } else { 0 }
-    part.good <= kept + (gained.get(part.design_id) else 0)
+    part.good == kept + (gained.get(part.design_id) else 0) or (may_scrap and part.good < kept)
   })
 }
 

@@ -45,6 +45,11 @@ pub State is saved_state.Stored {
     kept_verdicts =
       tx.keeps_rule("a bed only gains verdicts, or has a new number and none", verdicts_are_final)
     proved require kept_verdicts
+
+    // The tests that break a rule on purpose skip its proof.
+    if not tx.skips_proof {
+      proved require if before.is_balanced() { after.is_balanced() }
+    }
   }
 }
 

@@ -1,6 +1,6 @@
 // The saved data, and the changes that can be made to it. A change that fails is discarded whole,
 // so a method doesn't have to undo its earlier edits.
-part bookkeeping
+part balance, bookkeeping
 
 import server/saved_state
 import server/store
@@ -139,6 +139,7 @@ pub fn State.assembly(self, name: Name) -> Assembly {
 
 pub fn State.remove_assembly(edit self, name: Name) {
   claim keeps_designs(old self, self)
+  claim if succeeds and (old self).is_balanced() { @is_balanced() }
 
   for member in @assembly(name).members { @remove_part(member.name) }
 }
@@ -222,6 +223,7 @@ pub type Assignment = print(Bed) | not_unloaded(BedId) | no_visit | nothing_fits
 
 pub fn State.call_in(edit self, printer: Name, setup: Setup, now: Moment) -> Assignment {
   claim keeps_designs(old self, self)
+  claim if (old self).is_balanced() { @is_balanced() }
 
   // The bed is for the plate and the material that the printer reported, and for the next visit.
   claim if result is :print(bed) {
@@ -233,10 +235,7 @@ pub fn State.call_in(edit self, printer: Name, setup: Setup, now: Moment) -> Ass
 
   // Each piece is of its part's saved design, so Bed's claims are about what was ordered.
   claim if result is :print(bed) {
-    every piece in bed.pieces {
-      (old @parts).row(key_of(piece.name)) is some(part)
-        and piece.is_new_copy_of(Member { name: piece.name, part })
-    }
+    every piece in bed.pieces { (old self).is_new_copy(piece) }
   }
 
   // One copy goes from waiting to printing for each piece, and no other count changes.
@@ -263,7 +262,17 @@ pub fn State.call_in(edit self, printer: Name, setup: Setup, now: Moment) -> Ass
   start_copies(edit @parts, bed.pieces)
   @beds_made += 1
   @beds.put(printer, bed)
+  prove if (old self).is_balanced() { @is_balanced() } by {
+    call_keeps_balance(old self, self, printer, bed)
+  }
+
   :print(bed)
+}
+
+// Whether it's an unacknowledged copy of a saved part's current design.
+spec fn State.is_new_copy(self, piece: Piece) -> Bool {
+  @parts.row(key_of(piece.name)) is some(part)
+    and piece.is_new_copy_of(Member { name: piece.name, part })
 }
 
 fn start_copies(edit parts: PartTable, pieces: [Piece]) {
@@ -319,6 +328,7 @@ pub fn State.acknowledge(
   verdict: Verdict,
 ) -> List<NumberedPiece> {
   claim keeps_designs(old self, self)
+  claim if succeeds and (old self).is_balanced() { @is_balanced() }
 
   // The selected pieces get the verdict, and their parts' counts follow. Nothing else changes.
   claim if succeeds {
@@ -345,7 +355,12 @@ pub fn State.acknowledge(
   (printer, found) = @find_bed(id) else fail Rejection.missing("bed")
   var bed = copy found
   acknowledged = settle(edit @parts, edit bed, selection, verdict)
+  spec settled = bed
   @beds.put(printer, bed)
+  prove if (old self).is_balanced() { @is_balanced() } by {
+    verdict_keeps_balance(old self, self, printer, found, settled)
+  }
+
   acknowledged
 }
 
@@ -404,6 +419,8 @@ spec fn follow_verdicts(before: PartTable, after: PartTable, earlier: Bed, later
       (some(was), some(part)) => {
         (name, id) = (name_of(key), part.design_id)
         part.is_same_order(was)
+          and part.printing - was.printing
+            == later.tally(name, id, none) - earlier.tally(name, id, none)
           and part.good - was.good == later.tally(name, id, :good) - earlier.tally(name, id, :good)
           and part.waiting - was.waiting
             == later.tally(name, id, :failed) - earlier.tally(name, id, :failed)

@@ -3,7 +3,7 @@
 part of state
 
 // Whether each part's printing copies are its current design's unacknowledged pieces on the beds.
-spec fn State.is_balanced(self) -> Bool {
+pub spec fn State.is_balanced(self) -> Bool {
   every key: PartKey {
     if @parts.row(key) is some(part) {
       part.printing == @on_beds(name_of(key), part.design_id)

@@ -64,6 +64,17 @@ spec fn keeps_designs(before: State, after: State) -> Bool {
   }
 }
 
+// Whether no design that's in both has fewer good copies here than in the other.
+pub spec fn State.has_good_copies_of(self, other: State) -> Bool {
+  every key: PartKey {
+    if @parts.row(key) is some(here)
+        and other.parts.row(key) is some(there)
+        and here.design_id == there.design_id {
+      here.good >= there.good
+    }
+  }
+}
+
 fn only_gained_verdicts(earlier: Bed, later: Bed) -> Bool {
   (later.id, later.setup, later.start, later.unload)
       == (earlier.id, earlier.setup, earlier.start, earlier.unload)

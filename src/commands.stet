@@ -18,6 +18,20 @@ fn role_for(command: Command) -> Role {
 
 // Returns the lines of the reply.
 pub fn run(edit state: State, context: Context, command: Command) -> List<Text> {
+  // A printer can only call in, and a student can't.
+  claim if (context.caller.role is :printer) != (command is :call(_)) {
+    fails and identical(state, old state)
+  }
+
+  // Only SCRAP queues a good copy again, and only GOOD makes one.
+  claim if succeeds and command is not :scrap(..) and (old state).is_balanced() {
+    state.has_good_copies_of(old state)
+  }
+
+  claim if succeeds and command is not :acknowledge(_, _, :good) {
+    (old state).has_good_copies_of(state)
+  }
+
   role = role_for(command)
   if context.caller.role != role { fail Rejection.forbidden(role.name) }
 

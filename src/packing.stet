@@ -9,6 +9,18 @@ pub type Layout { pub readonly plate: Plate, pub readonly placed: List<Rect>, sp
     every j in 0..i { are_apart(@placed[i], @placed[j], @plate.gap) }
   }
   claim every space in @spaces { is_free(space, @plate, @placed) }
+  claim every spot: Rect {
+    if is_free(spot, @plate, @placed) { is_covered(spot, @spaces) }
+  }
+
+spec fn is_covered(spot: Rect, spaces: [Rect]) -> Bool {
+  any space in spaces { contains(space, spot) }
+}
+
+// Whether a piece of this size could go anywhere at all, either way round.
+pub spec fn has_room(size: Footprint, plate: Plate, placed: [Rect]) -> Bool {
+  any spot: Rect { has_size(spot, size) and is_free(spot, plate, placed) }
+}
 
 spec fn is_free(space: Rect, plate: Plate, placed: [Rect]) -> Bool {
   is_within_margins(space, plate) and every rect in placed { are_apart(space, rect, plate.gap) }
@@ -29,6 +41,7 @@ pub fn Layout.new(plate: Plate) -> Layout {
 // Adds a piece, turned by 90 degrees if that's a better fit. Returns none if there's no room.
 pub fn Layout.place(edit self, size: Footprint) -> Rect? {
   claim @plate == old @plate
+  claim (result is not none) == has_room(size, @plate, old @placed)
   claim match result {
     some(rect) => has_size(rect, size) and @placed == old @placed + [rect]
     none => @placed == old @placed
@@ -42,9 +55,16 @@ pub fn Layout.place(edit self, size: Footprint) -> Rect? {
 
 fn Layout.best_spot(self, size: Footprint) -> Rect? {
   claim if result is some(rect) { has_size(rect, size) and is_free(rect, @plate, @placed) }
+  claim if result is none {
+    every space in @spaces { is_too_small(space, size) }
+  }
 
   var best: Rect? = none, least_slack = (0, 0)
-  for space in @spaces {
+  for done, space in @spaces {
+    invariant if best is none {
+      every tried in @spaces[..done] { is_too_small(tried, size) }
+    }
+
     for way in [size, size.turned()] {
       spare_width = space.right - space.left - way.width
       spare_depth = space.back - space.front - way.depth
@@ -61,34 +81,68 @@ fn Layout.best_spot(self, size: Footprint) -> Rect? {
   best
 }
 
+spec fn is_too_small(space: Rect, size: Footprint) -> Bool {
+  (width, depth) = (space.right - space.left, space.back - space.front)
+  (width < size.width or depth < size.depth) and (width < size.depth or depth < size.width)
+}
+
 // Returns the largest empty rectangles that are left once `taken` is filled.
 fn spaces_around(spaces: [Rect], taken: Rect, gap: Distance) -> List<Rect> {
   claim every left_over in result {
     are_apart(left_over, taken, gap) and any space in spaces { contains(space, left_over) }
   }
 
+  claim every spot: Rect {
+    if is_covered(spot, spaces) and are_apart(spot, taken, gap) { is_covered(spot, result) }
+  }
+
   var untouched = List<Rect>(), strips = List<Rect>()
-  for space in spaces {
+  for done, space in spaces {
+    invariant every spot: Rect {
+      if is_covered(spot, spaces[..done]) and are_apart(spot, taken, gap) {
+        is_covered(spot, untouched) or is_covered(spot, strips)
+      }
+    }
+
     if is_clear_of(space, taken, gap) {
       untouched.push(space)
       continue
     }
 
-    for strip in strips_around(space, taken, gap) {
-      if strips.any(other => contains(other, strip)) { continue }
-      strips.retain(other => not contains(strip, other))
-      strips.push(strip)
-    }
+    add_largest(edit strips, strips_around(space, taken, gap))
   }
 
   strips.retain(strip => not untouched.any(space => contains(space, strip)))
   untouched + strips
 }
 
+// Adds the new strips, and keeps only those that aren't inside another.
+fn add_largest(edit strips: List<Rect>, new_strips: [Rect]) {
+  claim every strip in strips { (old strips).has(strip) or new_strips.has(strip) }
+  claim every spot: Rect {
+    if is_covered(spot, old strips) or is_covered(spot, new_strips) { is_covered(spot, strips) }
+  }
+
+  for done, strip in new_strips {
+    invariant every spot: Rect {
+      if is_covered(spot, old strips) or is_covered(spot, new_strips[..done]) {
+        is_covered(spot, strips)
+      }
+    }
+
+    if strips.any(other => contains(other, strip)) { continue }
+    strips.retain(other => not contains(strip, other))
+    strips.push(strip)
+  }
+}
+
 // Returns the parts of a space that lie beyond each side of a rectangle which reaches into it.
 fn strips_around(space: Rect, taken: Rect, gap: Distance) -> List<Rect> {
   require not is_clear_of(space, taken, gap)
   claim every strip in result { contains(space, strip) and are_apart(strip, taken, gap) }
+  claim every spot: Rect {
+    if contains(space, spot) and are_apart(spot, taken, gap) { is_covered(spot, result) }
+  }
 
   var strips = List<Rect>()
   if space.left < taken.left - gap { strips.push(Rect { ..space, right: taken.left - gap }) }

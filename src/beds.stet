@@ -3,7 +3,7 @@
 import server/store
 import ./assemblies { Member }
 import ./geometry { are_apart, has_size, is_within_margins, Plate, Rect }
-import ./packing { Layout }
+import ./packing { has_room, Layout }
 import ./parts { Design, DesignId, Minutes, Name, PartName, Verdict }
 import ./rejection { Rejection }
 
@@ -179,6 +179,28 @@ pub type Draft {
   claim @pieces.is_empty() or @minutes_left >= 0
   claim (@setup.warm_up + @pieces.sum(piece => piece.design.minutes) + @minutes_left) * 60_000_000
     <= @unload.micros() - @start.micros()
+  claim (@setup.warm_up + @pieces.sum(piece => piece.design.minutes) + @minutes_left + 1)
+      * 60_000_000
+    > @unload.micros() - @start.micros()
+
+// Whether a copy of the design could join these pieces, and break none of Bed's claims.
+pub spec fn could_join(
+  design: Design,
+  pieces: [Piece],
+  setup: Setup,
+  start: Moment,
+  unload: Moment,
+) -> Bool {
+  minutes = setup.warm_up + pieces.sum(piece => piece.design.minutes) + design.minutes
+  design.material == setup.material
+    and pieces.size < max_pieces
+    and minutes * 60_000_000 <= unload.micros() - start.micros()
+    and has_room(design.footprint, setup.plate, pieces.map(piece => piece.rect))
+}
+
+pub spec fn Draft.could_add(self, design: Design) -> Bool {
+  could_join(design, @pieces, @setup, @start, @unload)
+}
 
 pub fn Draft.new(setup: Setup, start: Moment, unload: Moment) -> Draft {
   claim result.setup == setup and result.start == start and result.unload == unload
@@ -192,6 +214,7 @@ pub fn Draft.new(setup: Setup, start: Moment, unload: Moment) -> Draft {
 // isn't the time or the room for it.
 pub fn Draft.add(edit self, member: Member) -> Bool {
   claim @setup == old @setup and @start == old @start and @unload == old @unload
+  claim result == (old self).could_add(member.part.design)
   claim if not result { @pieces == old @pieces }
   claim if result {
     @pieces.last() is some(piece)
@@ -199,6 +222,7 @@ pub fn Draft.add(edit self, member: Member) -> Bool {
       and piece.is_new_copy_of(member)
   }
 
+  prove @layout.placed == @pieces.map(piece => piece.rect)
   design = member.part.design
   if design.material != @setup.material { return false }
   if design.minutes > @minutes_left or @pieces.size == max_pieces { return false }

@@ -14,9 +14,20 @@ pub fn fill(edit draft: Draft, assemblies: [Assembly]) {
   claim is_built_on(draft, old draft)
   claim every piece in added_to(old draft, draft) { is_wanted(piece, assemblies) }
 
+  // A copy is left waiting only if the bed couldn't take it.
+  claim every assembly in assemblies { is_served(assembly, draft) }
+
   queue = nearest_first(assemblies)
   incomplete = add_whole_assemblies(edit draft, queue)
+  spec with_wholes = draft
   add_single_copies(edit draft, incomplete)
+  prove every entry in queue { is_served(entry, draft) } by {
+    stays_served(entry, with_wholes, draft)
+  }
+
+  prove every assembly in assemblies { is_served(assembly, draft) } by {
+    prove is_served(waiting_parts(assembly), draft)
+  }
 }
 
 // Returns the assemblies that it left out.
@@ -24,9 +35,14 @@ fn add_whole_assemblies(edit draft: Draft, queue: [Assembly]) -> List<Assembly> 
   claim is_built_on(draft, old draft)
   claim every piece in added_to(old draft, draft) { is_wanted(piece, queue) }
   claim every assembly in result { queue.has(assembly) }
+  claim every assembly in queue { result.has(assembly) or is_all_on(assembly, draft.pieces) }
 
   var incomplete = List<Assembly>(), wasted_copies = 0
-  for assembly in queue {
+  for done, assembly in queue {
+    invariant every tried in queue[..done] {
+      incomplete.has(tried) or is_all_on(tried, draft.pieces)
+    }
+
     if wasted_copies < max_wasted_copies and is_worth_packing(draft, assembly) {
       if with_all_of(draft, assembly) is some(fuller) {
         draft = fuller
@@ -45,12 +61,26 @@ fn add_whole_assemblies(edit draft: Draft, queue: [Assembly]) -> List<Assembly> 
 fn add_single_copies(edit draft: Draft, queue: [Assembly]) {
   claim is_built_on(draft, old draft)
   claim every piece in added_to(old draft, draft) { is_wanted(piece, queue) }
+  claim every assembly in queue { is_served(assembly, draft) }
 
-  for assembly in queue {
-    // A long print may not fit in the next bed's time, so it goes ahead of the short ones.
-    for member in assembly.members.sorted_by(member => -member.part.design.minutes) {
-      _ = add_waiting_copies(edit draft, member)
-    }
+  for done, assembly in queue {
+    invariant every earlier in queue[..done] { is_served(earlier, draft) }
+
+    add_what_fits(edit draft, assembly)
+  }
+}
+
+fn add_what_fits(edit draft: Draft, assembly: Assembly) {
+  claim is_built_on(draft, old draft)
+  claim every piece in added_to(old draft, draft) { is_wanted_by(piece, assembly) }
+  claim is_served(assembly, draft)
+
+  // A long print may not fit in the next bed's time, so it goes ahead of the short ones.
+  members = assembly.members.sorted_by(member => -member.part.design.minutes)
+  for done, member in members {
+    invariant every earlier in members[..done] { has_its_share(earlier, draft) }
+
+    _ = add_waiting_copies(edit draft, member)
   }
 }
 
@@ -58,6 +88,10 @@ fn add_single_copies(edit draft: Draft, queue: [Assembly]) {
 fn nearest_first(assemblies: [Assembly]) -> List<Assembly> {
   claim every entry in result {
     any assembly in assemblies { entry == waiting_parts(assembly) }
+  }
+
+  claim every assembly in assemblies {
+    waiting_parts(assembly).members.is_empty() or result.has(waiting_parts(assembly))
   }
 
   var queue = assemblies.map(assembly => waiting_parts(assembly))
@@ -69,6 +103,7 @@ fn nearest_first(assemblies: [Assembly]) -> List<Assembly> {
 fn waiting_parts(assembly: Assembly) -> Assembly {
   claim never panics
   claim every member in result.members { assembly.members.has(member) }
+  claim every member in assembly.members { member.part.waiting == 0 or result.members.has(member) }
 
   var members = assembly.members.filter(member => member.part.waiting > 0)
   members.sort_by(member => -member.part.design.footprint.area())
@@ -99,8 +134,12 @@ fn with_all_of(draft: Draft, assembly: Assembly) -> Draft? {
       and every piece in added_to(draft, fuller) { is_wanted_by(piece, assembly) }
   }
 
+  claim if result is some(fuller) { is_all_on(assembly, fuller.pieces) }
+
   var trial = copy draft
-  for member in assembly.members {
+  for done, member in assembly.members {
+    invariant every earlier in assembly.members[..done] { has_every_copy(earlier, trial.pieces) }
+
     if not add_waiting_copies(edit trial, member) { return none }
   }
 
@@ -111,8 +150,15 @@ fn with_all_of(draft: Draft, assembly: Assembly) -> Draft? {
 fn add_waiting_copies(edit draft: Draft, member: Member) -> Bool {
   claim is_built_on(draft, old draft)
   claim every piece in added_to(old draft, draft) { piece.is_new_copy_of(member) }
+  claim if result {
+    has_every_copy(member, draft.pieces)
+  } else {
+    not draft.could_add(member.part.design)
+  }
 
-  for _ in 0..member.part.waiting {
+  for added in 0..member.part.waiting {
+    invariant draft.pieces.count(piece => piece.name == member.name) >= added
+
     if not draft.add(member) { return false }
   }
 
@@ -139,4 +185,41 @@ pub spec fn is_wanted(piece: Piece, assemblies: [Assembly]) -> Bool {
 
 pub spec fn is_wanted_by(piece: Piece, assembly: Assembly) -> Bool {
   any member in assembly.members { piece.is_new_copy_of(member) }
+}
+
+pub spec fn has_every_copy(member: Member, pieces: [Piece]) -> Bool {
+  pieces.count(piece => piece.name == member.name) >= member.part.waiting
+}
+
+pub spec fn is_all_on(assembly: Assembly, pieces: [Piece]) -> Bool {
+  every member in assembly.members { has_every_copy(member, pieces) }
+}
+
+// Whether the draft has all of the member's waiting copies, or couldn't take another.
+pub spec fn has_its_share(member: Member, draft: Draft) -> Bool {
+  has_every_copy(member, draft.pieces) or not draft.could_add(member.part.design)
+}
+
+pub spec fn is_served(assembly: Assembly, draft: Draft) -> Bool {
+  every member in assembly.members { has_its_share(member, draft) }
+}
+
+proof fn copies_stay(member: Member, earlier: Draft, later: Draft) {
+  about is_built_on(later, earlier), has_every_copy(member, earlier.pieces)
+  claim if is_built_on(later, earlier) and has_every_copy(member, earlier.pieces) {
+    has_every_copy(member, later.pieces)
+  }
+}
+
+proof fn share_stays(member: Member, earlier: Draft, later: Draft) {
+  about is_built_on(later, earlier), has_its_share(member, earlier)
+  claim if is_built_on(later, earlier) and has_its_share(member, earlier) {
+    has_its_share(member, later)
+  }
+}
+
+proof fn stays_served(assembly: Assembly, earlier: Draft, later: Draft) {
+  claim if is_built_on(later, earlier) and is_served(assembly, earlier) {
+    is_served(assembly, later)
+  }
 }

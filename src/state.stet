@@ -245,6 +245,17 @@ pub fn State.call_in(edit self, printer: Name, setup: Setup, now: Moment) -> Ass
     identical(@beds, old @beds) and identical(@parts, old @parts)
   }
 
+  // A printer is idle only for the reason that it's given, and a copy is left waiting only if the
+  // bed couldn't take it.
+  claim match result {
+    :not_unloaded(id) =>
+      (old @beds).row(printer) is some(bed) and bed.id == id and not bed.is_unloaded()
+    :no_visit => (old self).next_visit(now) is none
+    :nothing_fits(unload) =>
+      (old self).next_visit(now) == unload and @has_none_to_add([], setup, now, unload)
+    :print(bed) => @has_none_to_add(bed.pieces, setup, now, bed.unload)
+  }
+
   // Nothing is printed on top of a piece that nobody has acknowledged.
   claim if (old @beds).row(printer) is some(bed)
       and bed.pieces.any(piece => piece.verdict is none) {
@@ -257,6 +268,12 @@ pub fn State.call_in(edit self, printer: Name, setup: Setup, now: Moment) -> Ass
 
   var draft = Draft(setup, now, unload)
   planner.fill(edit draft, @assemblies())
+  prove every key: PartKey {
+    if @parts.row(key) is some(part) {
+      planner.has_its_share(Member { name: name_of(key), part }, draft)
+    }
+  }
+
   bed = draft.to_bed(BedId(@beds_made + 1)) else return :nothing_fits(unload)
 
   start_copies(edit @parts, bed.pieces)
@@ -273,6 +290,21 @@ pub fn State.call_in(edit self, printer: Name, setup: Setup, now: Moment) -> Ass
 spec fn State.is_new_copy(self, piece: Piece) -> Bool {
   @parts.row(key_of(piece.name)) is some(part)
     and piece.is_new_copy_of(Member { name: piece.name, part })
+}
+
+// Whether no waiting copy could join these pieces.
+spec fn State.has_none_to_add(
+  self,
+  pieces: [Piece],
+  setup: Setup,
+  start: Moment,
+  unload: Moment,
+) -> Bool {
+  every key: PartKey {
+    if @parts.row(key) is some(part) and part.waiting > 0 {
+      not beds.could_join(part.design, pieces, setup, start, unload)
+    }
+  }
 }
 
 fn start_copies(edit parts: PartTable, pieces: [Piece]) {

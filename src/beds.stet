@@ -217,6 +217,10 @@ pub fn Draft.add(edit self, member: Member) -> Bool {
   claim result == (old self).could_add(member.part.design)
   claim if not result { @pieces == old @pieces }
   claim if result {
+    @minutes_left == old @minutes_left - member.part.design.minutes
+  }
+
+  claim if result {
     @pieces.last() is some(piece)
       and @pieces == old @pieces + [piece]
       and piece.is_new_copy_of(member)

@@ -1,5 +1,7 @@
 // Chooses which waiting copies go on a bed. Draft refuses any piece that would break a rule, so the
 // choices here can only make a bed more or less useful.
+part planner_lemmas
+
 import ./assemblies { Assembly, Member }
 import ./beds { Draft, Piece }
 
@@ -17,6 +19,17 @@ pub fn fill(edit draft: Draft, assemblies: [Assembly]) {
   // A copy is left waiting only if the bed couldn't take it.
   claim every assembly in assemblies { is_served(assembly, draft) }
 
+  // If an assembly would fit whole by itself, the bed completes it, or one that's no further from
+  // done.
+  claim if assemblies.sum(assembly => copies_to_go(assembly)) < 50_000 {
+    every assembly in assemblies {
+      if copies_to_go(assembly) > 0
+          and with_all_of(old draft, waiting_parts(assembly)) is not none {
+        completes_one(draft.pieces, assemblies, minutes_to_go(assembly))
+      }
+    }
+  }
+
   queue = nearest_first(assemblies)
   incomplete = add_whole_assemblies(edit draft, queue)
   spec with_wholes = draft
@@ -28,6 +41,18 @@ pub fn fill(edit draft: Draft, assemblies: [Assembly]) {
   prove every assembly in assemblies { is_served(assembly, draft) } by {
     prove is_served(waiting_parts(assembly), draft)
   }
+
+  prove every assembly in assemblies {
+    if completes_one(with_wholes.pieces, queue, minutes_to_go(assembly)) {
+      completes_one(draft.pieces, assemblies, minutes_to_go(assembly))
+    }
+  } by {
+    stays_completed(assemblies, queue, with_wholes, draft, minutes_to_go(assembly))
+  }
+
+  prove every assembly in assemblies {
+    copies_to_go(assembly) == 0 or queue.has(waiting_parts(assembly))
+  }
 }
 
 // Returns the assemblies that it left out.
@@ -36,9 +61,29 @@ fn add_whole_assemblies(edit draft: Draft, queue: [Assembly]) -> List<Assembly> 
   claim every piece in added_to(old draft, draft) { is_wanted(piece, queue) }
   claim every assembly in result { queue.has(assembly) }
   claim every assembly in queue { result.has(assembly) or is_all_on(assembly, draft.pieces) }
+  claim if is_nearest_first(queue)
+      and queue.sum(assembly => copies_to_go(assembly)) < max_wasted_copies {
+    every assembly in queue {
+      if with_all_of(old draft, assembly) is not none {
+        completes_one(draft.pieces, queue, minutes_to_go(assembly))
+      }
+    }
+  }
 
   var incomplete = List<Assembly>(), wasted_copies = 0
+  spec is_favored =
+    is_nearest_first(queue) and queue.sum(assembly => copies_to_go(assembly)) < max_wasted_copies
   for done, assembly in queue {
+    invariant wasted_copies <= queue[..done].sum(tried => copies_to_go(tried))
+    invariant if is_favored {
+      (identical(draft, old draft)
+          and every tried in queue[..done] { with_all_of(old draft, tried) is none })
+        or any first in 0..done {
+          is_all_on(queue[first], draft.pieces)
+            and every tried in queue[..first] { with_all_of(old draft, tried) is none }
+        }
+    }
+
     invariant every tried in queue[..done] {
       incomplete.has(tried) or is_all_on(tried, draft.pieces)
     }
@@ -94,6 +139,10 @@ fn nearest_first(assemblies: [Assembly]) -> List<Assembly> {
     waiting_parts(assembly).members.is_empty() or result.has(waiting_parts(assembly))
   }
 
+  claim is_nearest_first(result)
+  claim result.sum(entry => copies_to_go(entry))
+    == assemblies.sum(assembly => copies_to_go(assembly))
+
   var queue = assemblies.map(assembly => waiting_parts(assembly))
   queue.retain(assembly => not assembly.members.is_empty())
   queue.sort_by(assembly => (waiting_minutes(assembly), oldest_design(assembly)))
@@ -104,6 +153,9 @@ fn waiting_parts(assembly: Assembly) -> Assembly {
   claim never panics
   claim every member in result.members { assembly.members.has(member) }
   claim every member in assembly.members { member.part.waiting == 0 or result.members.has(member) }
+  claim every member in result.members { member.part.waiting > 0 }
+  claim copies_to_go(result) == copies_to_go(assembly)
+    and minutes_to_go(result) == minutes_to_go(assembly)
 
   var members = assembly.members.filter(member => member.part.waiting > 0)
   members.sort_by(member => -member.part.design.footprint.area())
@@ -135,6 +187,13 @@ fn with_all_of(draft: Draft, assembly: Assembly) -> Draft? {
   }
 
   claim if result is some(fuller) { is_all_on(assembly, fuller.pieces) }
+  claim if result is some(fuller) {
+    fuller.pieces.size == draft.pieces.size + copies_to_go(assembly)
+      and fuller.minutes_left == draft.minutes_left - minutes_to_go(assembly)
+      and every member in assembly.members {
+        member.part.waiting == 0 or member.part.design.material == draft.setup.material
+      }
+  }
 
   var trial = copy draft
   for done, member in assembly.members {
@@ -156,7 +215,15 @@ fn add_waiting_copies(edit draft: Draft, member: Member) -> Bool {
     not draft.could_add(member.part.design)
   }
 
+  claim if result {
+    draft.pieces.size == (old draft).pieces.size + member.part.waiting
+      and draft.minutes_left
+        == (old draft).minutes_left - member.part.waiting * member.part.design.minutes
+      and (member.part.waiting == 0 or member.part.design.material == draft.setup.material)
+  }
+
   for added in 0..member.part.waiting {
+    invariant draft.minutes_left == (old draft).minutes_left - added * member.part.design.minutes
     invariant draft.pieces.count(piece => piece.name == member.name) >= added
 
     if not draft.add(member) { return false }
@@ -204,22 +271,30 @@ pub spec fn is_served(assembly: Assembly, draft: Draft) -> Bool {
   every member in assembly.members { has_its_share(member, draft) }
 }
 
-proof fn copies_stay(member: Member, earlier: Draft, later: Draft) {
-  about is_built_on(later, earlier), has_every_copy(member, earlier.pieces)
-  claim if is_built_on(later, earlier) and has_every_copy(member, earlier.pieces) {
-    has_every_copy(member, later.pieces)
+pub spec fn copies_to_go(assembly: Assembly) -> Int {
+  claim result >= 0
+
+  assembly.members.sum(member => member.part.waiting)
+}
+
+pub spec fn minutes_to_go(assembly: Assembly) -> Int {
+  assembly.members.sum(member => member.part.waiting * member.part.design.minutes)
+}
+
+// Whether the pieces complete an assembly that had no more than these minutes of printing left.
+pub spec fn completes_one(pieces: [Piece], assemblies: [Assembly], minutes: Int) -> Bool {
+  any assembly in assemblies {
+    copies_to_go(assembly) > 0
+      and minutes_to_go(assembly) <= minutes
+      and is_all_on(assembly, pieces)
   }
 }
 
-proof fn share_stays(member: Member, earlier: Draft, later: Draft) {
-  about is_built_on(later, earlier), has_its_share(member, earlier)
-  claim if is_built_on(later, earlier) and has_its_share(member, earlier) {
-    has_its_share(member, later)
+spec fn is_nearest_first(queue: [Assembly]) -> Bool {
+  every assembly in queue {
+    copies_to_go(assembly) > 0 and every member in assembly.members { member.part.waiting > 0 }
   }
-}
-
-proof fn stays_served(assembly: Assembly, earlier: Draft, later: Draft) {
-  claim if is_built_on(later, earlier) and is_served(assembly, earlier) {
-    is_served(assembly, later)
-  }
+    and every j in 0..queue.size {
+      every i in 0..j { minutes_to_go(queue[i]) <= minutes_to_go(queue[j]) }
+    }
 }

@@ -38,6 +38,7 @@ proof fn call_keeps_balance(before: State, after: State, printer: Name, bed: Bed
   require every piece in bed.pieces { before.is_new_copy(piece) }
   claim after.is_balanced()
 
+  // The bed that's replaced had nothing printing, so the total grows by just the new pieces.
   prove every name: PartName {
     every id: DesignId {
       after.on_beds(name, id) == before.on_beds(name, id) + bed.tally(name, id, none)
@@ -45,7 +46,6 @@ proof fn call_keeps_balance(before: State, after: State, printer: Name, bed: Bed
   }
 
   prove every piece in bed.pieces { Int(piece.design_id) <= before.designs_made }
-  prove after.has_no_future_pieces()
   prove every key: PartKey {
     if before.parts.row(key) is some(part) {
       bed.tally(name_of(key), part.design_id, none)

@@ -226,7 +226,6 @@ pub fn Draft.add(edit self, member: Member) -> Bool {
       and piece.is_new_copy_of(member)
   }
 
-  prove @layout.placed == @pieces.map(piece => piece.rect)
   design = member.part.design
   if design.material != @setup.material { return false }
   if design.minutes > @minutes_left or @pieces.size == max_pieces { return false }

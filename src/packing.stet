@@ -60,11 +60,7 @@ fn Layout.best_spot(self, size: Footprint) -> Rect? {
   }
 
   var best: Rect? = none, least_slack = (0, 0)
-  for done, space in @spaces {
-    invariant if best is none {
-      every tried in @spaces[..done] { is_too_small(tried, size) }
-    }
-
+  for space in @spaces {
     for way in [size, size.turned()] {
       spare_width = space.right - space.left - way.width
       spare_depth = space.back - space.front - way.depth
@@ -97,13 +93,7 @@ fn spaces_around(spaces: [Rect], taken: Rect, gap: Distance) -> List<Rect> {
   }
 
   var untouched = List<Rect>(), strips = List<Rect>()
-  for done, space in spaces {
-    invariant every spot: Rect {
-      if is_covered(spot, spaces[..done]) and are_apart(spot, taken, gap) {
-        is_covered(spot, untouched) or is_covered(spot, strips)
-      }
-    }
-
+  for space in spaces {
     if is_clear_of(space, taken, gap) {
       untouched.push(space)
       continue
@@ -123,13 +113,7 @@ fn add_largest(edit strips: List<Rect>, new_strips: [Rect]) {
     if is_covered(spot, old strips) or is_covered(spot, new_strips) { is_covered(spot, strips) }
   }
 
-  for done, strip in new_strips {
-    invariant every spot: Rect {
-      if is_covered(spot, old strips) or is_covered(spot, new_strips[..done]) {
-        is_covered(spot, strips)
-      }
-    }
-
+  for strip in new_strips {
     if strips.any(other => contains(other, strip)) { continue }
     strips.retain(other => not contains(strip, other))
     strips.push(strip)

@@ -34,14 +34,8 @@ pub fn fill(edit draft: Draft, assemblies: [Assembly]) {
   incomplete = add_whole_assemblies(edit draft, queue)
   spec with_wholes = draft
   add_single_copies(edit draft, incomplete)
-  prove every entry in queue { is_served(entry, draft) } by {
-    stays_served(entry, with_wholes, draft)
-  }
-
-  prove every assembly in assemblies { is_served(assembly, draft) } by {
-    prove is_served(waiting_parts(assembly), draft)
-  }
-
+  prove every entry in queue { is_served(entry, draft) }
+  prove every assembly in assemblies { is_served(assembly, draft) }
   prove every assembly in assemblies {
     if completes_one(with_wholes.pieces, queue, minutes_to_go(assembly)) {
       completes_one(draft.pieces, assemblies, minutes_to_go(assembly))
@@ -108,11 +102,7 @@ fn add_single_copies(edit draft: Draft, queue: [Assembly]) {
   claim every piece in added_to(old draft, draft) { is_wanted(piece, queue) }
   claim every assembly in queue { is_served(assembly, draft) }
 
-  for done, assembly in queue {
-    invariant every earlier in queue[..done] { is_served(earlier, draft) }
-
-    add_what_fits(edit draft, assembly)
-  }
+  for assembly in queue { add_what_fits(edit draft, assembly) }
 }
 
 fn add_what_fits(edit draft: Draft, assembly: Assembly) {
@@ -223,7 +213,6 @@ fn add_waiting_copies(edit draft: Draft, member: Member) -> Bool {
   }
 
   for added in 0..member.part.waiting {
-    invariant draft.minutes_left == (old draft).minutes_left - added * member.part.design.minutes
     invariant draft.pieces.count(piece => piece.name == member.name) >= added
 
     if not draft.add(member) { return false }

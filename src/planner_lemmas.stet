@@ -15,12 +15,6 @@ proof fn share_stays(member: Member, earlier: Draft, later: Draft) {
   }
 }
 
-proof fn stays_served(assembly: Assembly, earlier: Draft, later: Draft) {
-  claim if is_built_on(later, earlier) and is_served(assembly, earlier) {
-    is_served(assembly, later)
-  }
-}
-
 proof fn stays_completed(
   assemblies: [Assembly],
   queue: [Assembly],
@@ -34,8 +28,4 @@ proof fn stays_completed(
   }
 
   claim completes_one(later.pieces, assemblies, minutes)
-
-  prove every assembly in assemblies {
-    if is_all_on(waiting_parts(assembly), earlier.pieces) { is_all_on(assembly, later.pieces) }
-  }
 }

@@ -158,7 +158,6 @@ pub fn State.assemblies(self) -> List<Assembly> {
   }
 
   members = @parts.all().to_list().map(((key, part)) => Member { name: name_of(key), part })
-  prove every member in members { @parts.row(key_of(member.name)) == member.part }
   prove every key: PartKey {
     if @parts.row(key) is not none {
       any member in members { key_of(member.name) == key }
@@ -179,7 +178,6 @@ pub fn State.ready_assemblies(self) -> List<Assembly> {
 proof fn State.ready_means_finished(self, assembly: Assembly) {
   require @is_whole(assembly)
   claim assembly.is_ready() == @is_finished(assembly.name)
-  prove @parts.row(key_of(assembly.members[0].name)) is not none
 }
 
 // ## Visits
@@ -310,9 +308,7 @@ spec fn State.has_none_to_add(
 fn start_copies(edit parts: PartTable, pieces: [Piece]) {
   claim have_started(old parts, parts, pieces)
 
-  for done, piece in pieces {
-    invariant have_started(old parts, parts, pieces[..done])
-
+  for piece in pieces {
     is_found = parts.update(key_of(piece.name), part => part.start_copy())
     if not is_found { panic("the planner only places the parts that it's given") }
   }
@@ -418,7 +414,6 @@ fn settle(
   indexes = bed.indexes_of(selection)
   var acknowledged = List<NumberedPiece>()
   for done, index in indexes {
-    invariant bed.is_same_run(old bed)
     invariant every i, piece in (old bed).pieces {
       if indexes[..done].has(i) {
         bed.pieces[i] == Piece { ..piece, verdict }

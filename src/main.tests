@@ -52,6 +52,52 @@ test "a submitted part survives a power failure" {
   })
 }
 
+// Returns all that the server will say about its data.
+fn listings() -> List<Text> {
+  ["ASSEMBLIES", "PARTS arm", "PARTS lift", "VISITS", "PRINTERS", "BED prusa"].map(
+    query => send("bo", query)
+  )
+}
+
+test "every kind of change survives a power failure just after its reply" {
+  with_server(() => {
+    for (name, request) in [
+      ("ann", "SUBMIT arm/claw 40x30 pla 1h 3"),
+      ("ann", "SUBMIT lift/drum 40x30 tpu 1h 1"),
+      ("prusa", "CALL 180x180 5 3 10m tpu"),  // It stays idle, but its setup is saved.
+      ("ann", "VISIT 2030-01-01T09:00Z"),
+      ("prusa", "CALL 220x220 5 3 10m pla"),
+      ("ann", "GOOD 1 1 2"),
+      ("ann", "SCRAP arm/claw 1"),
+      ("ann", "ORDER arm/claw 4"),
+      ("ann", "REVISE arm/claw 41x30 pla 1h"),
+      ("ann", "FAILED 1 rest"),
+      ("prusa", "CALL 220x220 5 3 10m pla"),
+      ("ann", "CANCEL 2030-01-01T09:00Z"),
+      ("ann", "REMOVE lift/drum"),
+      ("ann", "RETIRE arm"),
+    ] {
+      earlier = listings()
+      expect send(name, request).starts_with("OK")
+      confirmed = listings()
+      expect confirmed != earlier
+
+      power_loss()
+      start([])
+      for each_name in ["ann", "bo", "prusa"] {
+        close(each_name)
+        log_in(each_name)
+      }
+
+      expect listings() == confirmed
+    }
+
+    // The numbers of beds and designs went on from where they were.
+    expect send("bo", "BED prusa").starts_with("OK 5\nbed 2 ")
+    expect send("bo", "SUBMIT arm/claw 40x30 pla 1h 3").contains(" design=4 ")
+  })
+}
+
 test "when several students submit the same part at once, one succeeds" {
   with_server(() => {
     replies = simulate(
@@ -86,6 +132,7 @@ test "a connection that doesn't begin with a good LOGIN is closed, and its lines
     greeting: Text = each(
       "READY",
       "LOGIN student",
+      "HELLO student {token_of("ann")}",
       "LOGIN student wrong",
       "LOGIN student {token_of("prusa")}",
       "LOGIN printer {token_of("ann")}",
@@ -94,6 +141,26 @@ test "a connection that doesn't begin with a good LOGIN is closed, and its lines
     expect reply.bytes() == "ERR login begin with LOGIN, student or printer, and your token\n"
     expect reply.is_closed()
     expect send("ann", "ASSEMBLIES") == "OK 0"
+  })
+}
+
+test "a token is never sent back, logged or saved" {
+  with_server(() => {
+    since = checkpoint()
+    token = token_of("ann")
+    start_two_claws()
+    replies = [
+      send("stranger", "LOGIN printer {token}"),
+      send("newcomer", "LOGIN student {token}"),
+      send("ann", "LOGIN student {token}"),
+      send("ann", "{token}"),
+      send("ann", "VISIT {token}"),
+    ] + listings()
+    for secret in ["Made-Up-Token", "made-up-token"] {
+      expect not replies.any(reply => reply.contains(secret))
+      expect not since.was_logged(secret)
+      expect scenarios.count_writes_containing(secret) == 0
+    }
   })
 }
 
@@ -157,6 +224,31 @@ test "when students disagree about a piece at once, one verdict counts" {
     } else {
       expect good == "ERR settled piece 1 is already marked failed"
       expect send("ann", "PARTS arm").ends_with("good=0 printing=1 waiting=1")
+    }
+  })
+}
+
+test "a revision that races a verdict and a call leaves no old copy counted" {
+  with_server(() => {
+    start_two_claws()
+    (revision, verdict, call) = simulate(
+      only: [],
+      () => tasks.all(
+        () => send("ann", "REVISE arm/claw 50x30 pla 1h"),
+        () => send("bo", "GOOD 1 rest"),
+        () => send("ender", "CALL 220x220 5 3 10m pla"),
+      ),
+    )
+
+    expect revision.ends_with("ordered=2 good=0 printing=0 waiting=2")
+    expect verdict.count("state=good") == 2
+    expect verdict.contains("ready=yes") == not verdict.contains("superseded=yes")
+    expect send("cy", "READY") == "OK 0"
+    if call.contains("reason=nothing-fits") {
+      expect send("cy", "PARTS arm").ends_with("good=0 printing=0 waiting=2")
+    } else {
+      expect call.count("design=2") == 2
+      expect send("cy", "PARTS arm").ends_with("good=0 printing=2 waiting=0")
     }
   })
 }

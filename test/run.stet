@@ -109,6 +109,9 @@ fn check_largest_spool(port: net.Port) {
     _ = student.ask("SUBMIT {long_name(0)}/{long_name(i)} {size} {long_name(0)} 1m {1 + i % 2}")
   }
 
+  student.send("SUBMIT one/more 5x5 pla 5m 1")
+  if not student.read_line().starts_with("ERR full") { panic("the spool took too many parts") }
+
   student.expect_lines("PARTS {long_name(0)}", max_parts)
   student.expect_lines("STUCK", max_parts)
   printer.expect_lines("CALL 10000x10000 5 1 10m {long_name(0)}", 1 + max_pieces)

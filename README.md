@@ -93,25 +93,52 @@ call again later:
 
 ## How sure it is
 
-**Proved**
-- The pieces on a bed are their designs' sizes, are inside its margins, and are at least the gap
-  apart. They all use the material that the printer reported.
+**Proved.** The proofs begin at a parsed request and end at the data that's saved or handed to the
+code that writes the reply. They take the store's word for its tables, and don't rule out a panic,
+which would discard that change.
+
+*Beds*
+- Each piece on a new bed is of its part's current saved design. The pieces are that design's size,
+  are inside the margins and at least the gap apart, and use the material that the printer reported.
 - A bed's warm-up and print times end no later than the earliest visit that was still to come when
   it was planned.
-- A printer that calls gets no bed while its last has an unacknowledged piece.
-- A part's good, printing and waiting copies add up to the number ordered.
-- A new or revised design gets a number higher than any before, and starts with no good copies. A
-  verdict under any other design's number leaves a part's counts alone.
-- An assembly is ready exactly when none of its parts has a copy printing or waiting.
+- No change replaces or removes a bed that has an unacknowledged piece. A new bed gets a number
+  higher than any before. After that it only gains verdicts, and a verdict never changes.
+- A printer is idle only for the reason that it's given. A copy is left waiting only if it's of
+  another material, or the bed has no time or no spot left for it, or has 500 pieces.
+- If the packer can fit all of an assembly's waiting copies on the empty bed, the bed gets all the
+  waiting copies of that assembly, or of one with no more print time left. This is proved of the
+  planner, while fewer than 50,000 copies are waiting. It doesn't say which arrangements the packer
+  finds, or what else goes on the bed.
+
+*Counts*
+- A part's good, printing and waiting copies add up to the number ordered. Starting from an empty
+  spool, its printing copies are always its current design's unacknowledged pieces on the beds.
+- A call moves one copy from waiting to printing for each piece, and changes no other count.
+- A verdict changes just the pieces that it selects. Each newly good piece of a current design adds
+  one good copy, each newly failed one adds one waiting copy, and no other piece changes a count.
+  It's refused only if the bed or a piece isn't there, or a piece has the opposite verdict.
+- Only GOOD adds to a design's good copies, and only SCRAP takes from them.
+- A new or revised design gets a number higher than any before, and starts with no good copies.
+- An assembly is ready, and is in READY, exactly when every copy of every part that's saved under
+  its name is good.
+
+*Roles*
+- The only change that a printer can make is CALL, and a student can't make that one.
 
 **Checked on every change,** which isn't saved if the check fails
-- A part's printing copies are exactly its current design's unacknowledged pieces on the beds.
-- Its good copies go up only by pieces of its current design that have just been marked good.
-- No bed is replaced before it's unloaded.
+- The rules above on replacing beds, on verdicts, on the numbers of beds and designs, and on
+  printing copies. They're proved too.
+- A part's good copies go up by exactly its pieces that have just been marked good, and go down only
+  in a change that leaves the beds alone.
 
 **Only tested**
-- Which pieces are chosen, and that a printer isn't left idle when one would fit.
-- Gathering an assembly's parts, reading requests, writing replies, time zones, logging in and
-  `STUCK`. Random seasons of requests are compared with a model that sees only the protocol's text.
-- That confirmed changes survive crashes, power failures and a full disk.
+- The rest of the order in NOTES.md: ties, the further whole assemblies, and the single copies. Beds
+  are compared with a plain planner's, on parts as wide as the plate, where it's clear what fits.
+- What SUBMIT, ORDER, SCRAP, REMOVE, RETIRE, VISIT and CANCEL accept and change, beyond the rules
+  above, along with STUCK, reading requests and writing replies. Random seasons of requests are
+  compared with a model that sees only the protocol's text.
+- Time zones, logging in, the limits, and that no token is sent back, logged or saved.
+- That confirmed changes survive crashes, power failures and a full disk, and that requests which
+  arrive together don't interfere.
 - The largest spool that the limits allow, where the slowest request took about 0.1 s.

@@ -25,7 +25,7 @@ spec fn State.on_beds(self, name: PartName, id: DesignId) -> Int {
   @beds.sum(bed => bed.tally(name, id, none))
 }
 
-pub proof fn new_state_is_balanced() { claim State {}.is_balanced() }
+pub proof fn new_state_is_balanced() { claim State.new().is_balanced() }
 
 proof fn call_keeps_balance(before: State, after: State, printer: Name, bed: Bed) {
   require before.is_balanced(), after.designs_made == before.designs_made

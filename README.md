@@ -57,7 +57,8 @@ The Prusa's next bed has just that one claw, and once it's good, `READY` lists t
 A request is one line, and case is ignored except in a token. The first has to be
 `LOGIN student TOKEN` or `LOGIN printer TOKEN`. A reply is `OK n` and then n lines, or
 `ERR word explanation`. An error changes nothing, except that after `ERR unsure`, or no reply, the
-change may have been saved.
+change may have been saved. If the connection broke, it may still be on its way to the disk, so give
+it a few seconds before you look.
 
 Lengths are whole millimeters, so round up. A time is `45m`, `2h` or `1h30m`. A *when* is `+2h`, or
 `2027-01-09T15:30` in the server's time zone, or that with an offset.

@@ -253,6 +253,29 @@ test "a revision that races a verdict and a call leaves no old copy counted" {
   })
 }
 
+// Changes are saved in order, so once this one is confirmed, no earlier one is still on its way.
+fn wait_for_earlier_changes(connection: Str) {
+  expect send(connection, "VISIT +700h").starts_with("OK")
+}
+
+test "a bed is saved whole if its printer is cut off, and isn't shown until it's on disk" {
+  with_server(() => {
+    for request in ["SUBMIT arm/claw 40x30 pla 1h 2", "VISIT +9h"] {
+      expect send("ann", request).starts_with("OK")
+    }
+
+    set_disk_fault(:slow(2s))
+    expect write_bytes("prusa", "CALL 220x220 5 3 10m pla\n", 500ms).bytes().is_empty()
+    close("prusa")
+    expect send("ann", "BED prusa").starts_with("ERR missing")
+    expect send("ann", "PARTS arm").ends_with("printing=0 waiting=2")
+
+    wait_for_earlier_changes("ann")
+    expect send("ann", "BED prusa").starts_with("OK 3")
+    expect send("ann", "PARTS arm").ends_with("printing=2 waiting=0")
+  })
+}
+
 // ## Faults
 // Each of these runs many times, with a crash, a power loss, a full disk or a failed sync at each
 // write and sync in turn.
@@ -266,6 +289,10 @@ test "whatever fails, a bed is saved whole or not at all, and one that was sent 
     reply = simulate(() => send("prusa", "CALL 220x220 5 3 10m pla"))
 
     expect send("later", "LOGIN student {token_of("bo")}").starts_with("OK")
+    if not reply.starts_with("OK") and not reply.starts_with("ERR unsaved") {
+      wait_for_earlier_changes("later")
+    }
+
     bed = send("later", "BED prusa")
     if reply.starts_with("OK") { expect bed == reply }
     if reply.starts_with("ERR unsaved") { expect bed.starts_with("ERR missing") }

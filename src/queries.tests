@@ -67,3 +67,27 @@ test "STUCK says what stands in each part's way, until it's dealt with" {
   _ = spool.call("ender", "tpu")
   expect stuck(edit spool).is_empty()
 }
+
+test "STUCK doesn't count time in which a printer is taken up by another bed" {
+  var spool = spool_after([
+    "SUBMIT arm/tower 50x50 pla 15h 1",
+    "SUBMIT lift/pin 5x5 pla 2h 1",
+    "VISIT +16h",
+    "VISIT +18h",
+  ])
+  expect spool.call("prusa").starts_with("OK 2\nbed 1")  // The pin takes the only long gap.
+  expect stuck(edit spool) == ["arm/tower reason=no-time"]
+
+  spool.run(["FAILED 1 rest"])
+  expect stuck(edit spool).is_empty()
+}
+
+test "STUCK lists a part that would need every last instant between two visits" {
+  var spool = spool_after(["SUBMIT arm/tower 50x50 pla 23h50m 1", "VISIT +1h", "VISIT +25h"])
+  _ = spool.call("prusa")
+  listed = stuck(edit spool)
+
+  spool.now += 1h + each(-1ms, 1ms)
+  expect spool.call("prusa").contains("reason=nothing-fits")
+  expect listed == ["arm/tower reason=no-time"]
+}

@@ -27,7 +27,7 @@ data Order {
 }
 
 data Placed { part: Text, design: Int, state: Text = "printing" }
-data Load { bed: Int, pieces: List<Placed> }
+data Load { bed: Int, finish: Moment, pieces: List<Placed> }
 data Area { x: Int, y: Int, width: Int, depth: Int }
 
 type Model {
@@ -60,6 +60,11 @@ fn assembly_of(part: Str) -> Text { part.cut('/').0 }
 fn Machine.has_room(self, order: Order) -> Bool {
   max(order.width, order.depth) <= @width - 2 * @margin
     and min(order.width, order.depth) <= @depth - 2 * @margin
+}
+
+fn Machine.call(self, edit spool: Spool, material: Str) -> Text {
+  plate = "{@width}x{@depth} {@margin} {@gap}"
+  spool.send_as(printer(@name), "CALL {plate} {@warm_up}m {material}")
 }
 
 fn Load.is_occupied(self) -> Bool { @pieces.any(piece => piece.state == "printing") }
@@ -213,8 +218,7 @@ fn Model.settle(edit self, machine: Machine, number: Int, verdict: Str) {
 }
 
 fn Model.call(edit self, edit spool: Spool, machine: Machine, material: Str) {
-  plate = "{machine.width}x{machine.depth} {machine.margin} {machine.gap}"
-  reply = spool.send_as(printer(machine.name), "CALL {plate} {machine.warm_up}m {material}")
+  reply = machine.call(edit spool, material)
   lines = reply.lines()
   @loaded[machine] = material
   if @loads.get(machine) is some(load) and load.is_occupied() {
@@ -257,7 +261,8 @@ fn Model.load_bed(edit self, machine: Machine, material: Str, lines: [Str]) -> I
   bed = number(subject(lines[1]))
   expect not @beds.has(bed)
   @beds.push(bed)
-  @loads[machine] = Load { bed, pieces: [] }
+  finish = time.parse(field(lines[1], "finish")) else panic("a bed has a finish")
+  @loads[machine] = Load { bed, finish, pieces: [] }
 
   var areas = List<Area>(), minutes = 0
   for line in lines[2..] {
@@ -333,30 +338,42 @@ fn Model.check_visits(self, edit spool: Spool) {
 fn Model.check_stuck(self, edit spool: Spool) {
   var stuck = List<(Text, Text)>()
   for part in assemblies.flat_map(assembly => @parts_of(assembly)) {
-    if @waiting(part) > 0 and @obstacle(@order(part), spool.now) is some(reason) {
-      stuck.push((part, reason))
-    }
+    if @waiting(part) > 0 and @obstacle(spool, part) is some(reason) { stuck.push((part, reason)) }
   }
 
   expect spool.list("STUCK").map(line => (subject(line), field(line, "reason"))) == stuck
 }
 
-fn Model.obstacle(self, order: Order, now: Moment) -> Text? {
+fn Model.obstacle(self, spool: Spool, part: Str) -> Text? {
+  order = @order(part)
   if @loaded.is_empty() { return "no-printer" }
   large_enough = @loaded.keys().filter(machine => machine.has_room(order))
   if large_enough.is_empty() { return "too-big" }
   suitable = large_enough.filter(machine => @loaded[machine] == order.material)
   if suitable.is_empty() { return "not-loaded" }
 
-  // A bed can start now or at any visit, and has to finish by the visit after that.
-  for start in [now] + @visits_after(now) {
-    next = @visits_after(start).min() else continue
-    if suitable.any(machine => start + 1m * (machine.warm_up + order.minutes) <= next) {
-      return none
-    }
+  if suitable.any(machine => @would_get(spool, machine, part)) { none } else { "no-time" }
+}
+
+// Plays the coming visits on a copy of the spool that has no other part, and returns whether the
+// printer is ever given this one. It calls a moment from now, and a moment after each visit.
+fn Model.would_get(self, spool: Spool, machine: Machine, part: Str) -> Bool {
+  var future = copy spool
+  for other in @orders.keys() {
+    if other != part { future.run(["REMOVE {other}"]) }
   }
 
-  "no-time"
+  visits = @visits_after(spool.now)
+  for at in [spool.now] + visits {
+    future.now = at + 1ms
+    if visits.has(at) and @loads.get(machine) is some(load) and load.finish <= at {
+      future.run(["GOOD {load.bed} rest"])
+    }
+
+    if machine.call(edit future, @loaded[machine]).contains("part={part} ") { return true }
+  }
+
+  false
 }
 
 fn play_season(seed: u64) {

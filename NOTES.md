@@ -39,6 +39,8 @@
 - ORDER can't go below the copies that are good or printing.
 - An assembly is the parts submitted so far, so submit them all before trusting READY.
 - PRINTERS and STUCK go by each printer's last call, however long ago that was.
+- For STUCK, a printer with unacknowledged pieces is taken up until the first coming visit by which
+  its bed has finished. A part whose time and warm-up would fill a gap exactly is `no-time`.
 - Limits: 5,000 parts, 1,000 copies of each, 500 pieces on a bed, 2,000 coming visits, lengths of
   10,000 mm, times of 720 hours, names of 40 letters, digits and `- _ . +`, and lines of 4,096
   bytes. A connection that's silent for 30 minutes is closed.

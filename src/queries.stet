@@ -21,14 +21,14 @@ pub fn run(state: State, context: Context, query: Query) -> List<Text> {
 }
 
 fn stuck_lines(state: State, now: Moment) -> List<Text> {
-  setups = state.printers().map(printer => printer.setup)
-  gap = obstacles.longest_gap(now, state.visits_after(now).map(visit => visit.at))
+  visits = state.visits_after(now).map(visit => visit.at)
+  printers = state.printers().map(printer => obstacles.capacity(printer, now, visits))
 
   var lines = List<Text>()
   for assembly in state.assemblies() {
     for member in assembly.members {
       if member.part.waiting == 0 { continue }
-      obstacle = obstacles.obstacle(member.part.design, setups, gap) else continue
+      obstacle = obstacles.obstacle(member.part.design, printers) else continue
       lines.push("{replies.part_line(member.name, member.part)} reason={obstacle.word}")
     }
   }

@@ -54,9 +54,9 @@ test "STUCK says what stands in each part's way, until it's dealt with" {
 
   _ = spool.call("prusa")
   spool.run([
-    "SUBMIT arm/hub 210x210 pla 7h50m 1",
+    "SUBMIT arm/hub 210x210 pla 7h49m 1",
     "SUBMIT arm/tire 9x9 tpu 5m 1",
-    "SUBMIT arm/tower 9x9 pla 7h51m 1",
+    "SUBMIT arm/tower 9x9 pla 7h50m 1",
     "VISIT +1h",
     "VISIT +9h",
   ])

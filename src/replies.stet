@@ -36,7 +36,7 @@ pub fn printer_line(printer: Printer) -> Text {
   Setup { plate, warm_up, material } = printer.setup
   "printer {printer.name} size={size_text(plate.size)} margin={plate.margin} gap={plate.gap}"
     + " warm-up={warm_up}m material={material}"
-    + if printer.bed is some(id) { " bed={id}" } else { "" }
+    + if printer.bed is some(bed) { " bed={bed.id}" } else { "" }
 }
 
 pub fn assignment_lines(

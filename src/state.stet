@@ -261,7 +261,7 @@ pub fn State.call_in(edit self, printer: Name, setup: Setup, now: Moment) -> Ass
   }
 
   if @setups.get(printer) != setup { @setups.put(printer, setup) }
-  if @occupying_bed(printer) is some(id) { return :not_unloaded(id) }
+  if @occupying_bed(printer) is some(bed) { return :not_unloaded(bed.id) }
   unload = @next_visit(now) else return :no_visit
 
   var draft = Draft(setup, now, unload)
@@ -327,16 +327,16 @@ spec fn have_started(before: PartTable, after: PartTable, pieces: [Piece]) -> Bo
 }
 
 // `bed` is the one that it's printing, or that's waiting to be unloaded.
-pub data Printer { name: Name, setup: Setup, bed: BedId? }
+pub data Printer { name: Name, setup: Setup, bed: Bed? }
 
 // Returns those that have ever called in.
 pub fn State.printers(self) -> List<Printer> {
   @setups.all().to_list().map(((name, setup)) => Printer { name, setup, bed: @occupying_bed(name) })
 }
 
-fn State.occupying_bed(self, printer: Name) -> BedId? {
+fn State.occupying_bed(self, printer: Name) -> Bed? {
   bed = try @beds.get(printer)
-  if bed.is_unloaded() { none } else { bed.id }
+  if bed.is_unloaded() { none } else { bed }
 }
 
 pub fn State.bed_of(self, printer: Name) -> Bed {

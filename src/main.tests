@@ -182,6 +182,28 @@ test "the server doesn't start with a shared token or a name that it can't print
   })
 }
 
+test "STUCK doesn't count on a printer that the club has removed" {
+  with_server(() => {
+    for (name, request) in [
+      ("prusa", "CALL 220x220 5 3 10m pla"),
+      ("voron", "CALL 350x350 5 3 10m pla"),
+      ("ann", "SUBMIT arm/beam 300x20 pla 1h 1"),
+      ("ann", "VISIT +9h"),
+    ] {
+      expect send(name, request).starts_with("OK")
+    }
+
+    expect send("ann", "STUCK") == "OK 0"
+
+    send_sigterm()
+    start(["PRINTERS={token_list(["prusa"])}"])
+    close("ann")
+    log_in("ann")
+    expect send("ann", "STUCK").ends_with("reason=too-big")
+    expect send("stranger", "LOGIN printer {token_of("voron")}").starts_with("ERR login")
+  })
+}
+
 test "printers that call at once never share a copy" {
   with_server(() => {
     for request in ["SUBMIT arm/plate 200x200 pla 1h 2", "VISIT +9h"] {

@@ -15,7 +15,11 @@ import ./state { State }
 const new_york = zone.parse_posix("EST5EDT,M3.2.0,M11.1.0") else panic("the rule is valid")
 const start = time.parse("2027-01-08T15:00:00-05:00") else panic("the time is valid")
 
-pub data Spool { state: State = State.new(), now: Moment = start }
+pub data Spool {
+  state: State = State.new(),
+  now: Moment = start,
+  printer_names: List<Text> = ["prusa", "ender", "voron"],  // Those that can log in.
+}
 
 pub fn printer(name: Name) -> Caller { Caller { role: :printer, name } }
 pub fn student(name: Name) -> Caller { Caller { role: :student, name } }

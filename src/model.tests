@@ -344,10 +344,18 @@ fn Model.check_stuck(self, edit spool: Spool) {
   expect spool.list("STUCK").map(line => (subject(line), field(line, "reason"))) == stuck
 }
 
+// Asks as if the server had been restarted with some of the printers left out.
+fn Model.check_stuck_with_fewer_printers(edit self, spool: Spool) {
+  var restarted = copy spool
+  restarted.printer_names.retain(_ => @rng.below(2) == 0)
+  @check_stuck(edit restarted)
+}
+
 fn Model.obstacle(self, spool: Spool, part: Str) -> Text? {
   order = @order(part)
-  if @loaded.is_empty() { return "no-printer" }
-  large_enough = @loaded.keys().filter(machine => machine.has_room(order))
+  in_service = @loaded.keys().filter(machine => spool.printer_names.has(machine.name))
+  if in_service.is_empty() { return "no-printer" }
+  large_enough = in_service.filter(machine => machine.has_room(order))
   if large_enough.is_empty() { return "too-big" }
   suitable = large_enough.filter(machine => @loaded[machine] == order.material)
   if suitable.is_empty() { return "not-loaded" }
@@ -391,6 +399,7 @@ fn play_season(seed: u64) {
       23 | 24 => {
         model.check_visits(edit spool)
         model.check_stuck(edit spool)
+        model.check_stuck_with_fewer_printers(spool)
       }
       else => model.acknowledge(edit spool)
     }

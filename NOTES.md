@@ -38,7 +38,8 @@
   acknowledged. Every REVISE supersedes, even if the numbers are the same.
 - ORDER can't go below the copies that are good or printing.
 - An assembly is the parts submitted so far, so submit them all before trusting READY.
-- PRINTERS and STUCK go by each printer's last call, however long ago that was.
+- PRINTERS and STUCK go by each printer's last call, however long ago that was. STUCK ignores a
+  printer that can no longer log in. PRINTERS still lists it, so that its last bed can be found.
 - For STUCK, a printer with unacknowledged pieces is taken up until the first coming visit by which
   its bed has finished. A part whose time and warm-up would fill a gap exactly is `no-time`.
 - Limits: 5,000 parts, 1,000 copies of each, 500 pieces on a bed, 2,000 coming visits, lengths of

@@ -24,6 +24,8 @@ pub fn Roster.from_env() -> Roster {
   Roster { students, printers }
 }
 
+pub fn Roster.printer_names(self) -> List<Text> { @printers.names() }
+
 // Returns none unless the line is a LOGIN with a token of the role that it names.
 pub fn Roster.log_in(self, socket: net.Conn, line: Str) -> Caller? {
   [verb, role_name, token] = line.words().list() else return none

@@ -35,7 +35,7 @@ pub fn Spool.send(edit self, line: Str) -> Text { @send_as(student("ann"), line)
 // As in the server, a change that's refused is discarded.
 pub fn Spool.send_as(edit self, caller: Caller, line: Str) -> Text {
   var draft = copy @state
-  context = Context { caller, now: @now, zone: new_york }
+  context = Context { caller, now: @now, zone: new_york, printer_names: @printer_names }
   lines = respond(edit draft, context, line) catch reason { return reason.reply() }
 
   var tx = saved_state.fake_tx("", @now)

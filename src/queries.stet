@@ -13,16 +13,18 @@ pub fn run(state: State, context: Context, query: Query) -> List<Text> {
     :ready => state.ready_assemblies().map(assembly => replies.assembly_line(assembly))
     :parts(name) =>
       state.assembly(name).members.map(member => replies.part_line(member.name, member.part))
-    :stuck => stuck_lines(state, context.now)
+    :stuck => stuck_lines(state, context)
     :printers => state.printers().map(printer => replies.printer_line(printer))
     :bed(printer) => replies.bed_lines(state, printer, state.bed_of(printer), context.zone)
     :visits => state.visits_after(context.now).map(visit => replies.visit_line(visit, context.zone))
   }
 }
 
-fn stuck_lines(state: State, now: Moment) -> List<Text> {
-  visits = state.visits_after(now).map(visit => visit.at)
-  printers = state.printers().map(printer => obstacles.capacity(printer, now, visits))
+fn stuck_lines(state: State, context: Context) -> List<Text> {
+  visits = state.visits_after(context.now).map(visit => visit.at)
+  printers = state.printers()
+    .filter(printer => context.printer_names.has(printer.name))
+    .map(printer => obstacles.capacity(printer, context.now, visits))
 
   var lines = List<Text>()
   for assembly in state.assemblies() {

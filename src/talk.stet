@@ -30,7 +30,7 @@ pub fn handle_connection(edit connection: listener.Connection, roster: Roster, l
 
   loop {
     line = next_line(edit connection)
-    reply = replies.ok(respond(caller, local, line)) catch e {
+    reply = replies.ok(respond(caller, roster, local, line)) catch e {
       match e {
         Rejection(reason) => reason.reply()
         error.Error(failure) => report_unsaved(failure)
@@ -46,12 +46,15 @@ fn next_line(edit connection: listener.Connection) -> Text {
   connection.read_line(max_line_size).utf8_lossy()
 }
 
-fn respond(caller: Caller, local: Zone, line: Str) -> List<Text> {
+fn respond(caller: Caller, roster: Roster, local: Zone, line: Str) -> List<Text> {
+  printer_names = roster.printer_names()
   match protocol.parse(line) {
-    :query(query) =>
-      queries.run(database.state(), Context { caller, now: Clock.now(), zone: local }, query)
+    :query(query) => {
+      context = Context { caller, now: Clock.now(), zone: local, printer_names }
+      queries.run(database.state(), context, query)
+    }
     :command(command) => database.change(rules.no_caller(), (state, tx) => {
-      commands.run(edit state, Context { caller, now: tx.now, zone: local }, command)
+      commands.run(edit state, Context { caller, now: tx.now, zone: local, printer_names }, command)
     })
   }
 }

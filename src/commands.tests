@@ -37,6 +37,13 @@ test "a visit has to be at one definite time in the future" {
   spool.run(["VISIT 2027-11-07T01:30-04:00", "VISIT 9998-12-31T23:59"])
 }
 
+test "a meeting from 15:30 to 17:00 isn't saved as a visit in the middle of the night" {
+  var spool = spool_after([])
+  reply = spool.send("VISIT 2027-01-09T15:30-17:00")
+  expect spool.send("VISITS") == "OK 0"
+  expect reply.starts_with("ERR bad")
+}
+
 test "a student can cancel only their own visit" {
   var spool = spool_after(["VISIT +1h", "VISIT +1h"])
   expect spool.send_as(student("bo"), "CANCEL 2027-01-08T16:00").starts_with("ERR missing")

@@ -44,6 +44,33 @@ test "a meeting from 15:30 to 17:00 isn't saved as a visit in the middle of the 
   expect reply.starts_with("ERR bad")
 }
 
+test "no range within a day plans a visit at any time but its start" {
+  start = each(0..48)
+  end = each(start + 1..=48)
+  var spool = spool_after([])
+  _ = spool.send("VISIT 2027-01-09T{half_hour(start)}-{half_hour(end)}")
+  for line in spool.list("VISITS") {
+    expect line.starts_with("visit 2027-01-09T{half_hour(start)}")
+  }
+}
+
+test "a visit's time can always be sent back as it's listed" {
+  var spool = spool_after([])
+  day = each("2027-01-10", "2027-03-14", "2027-07-01", "2027-11-07")
+  spool.run(["VISIT {day}T{half_hour(each(0..48))}Z"])
+  listed = spool.list("VISITS")[0]
+  expect spool.send("CANCEL {listed.words().list()[1]}") == "OK 0"
+}
+
+test "a visit can be given in another zone's time" {
+  var spool = spool_after([])
+  expect spool.send("VISIT 2027-01-09T{each("12:30-08:00", "21:30+01:00", "20:30-00:00")}")
+    == "OK 1\nvisit 2027-01-09T15:30:00-05:00 student=ann"
+}
+
+// Returns the time of day after this many half hours.
+fn half_hour(count: Int) -> Text { "{(count / 2).zero_pad(2)}:{(count % 2 * 30).zero_pad(2)}" }
+
 test "a student can cancel only their own visit" {
   var spool = spool_after(["VISIT +1h", "VISIT +1h"])
   expect spool.send_as(student("bo"), "CANCEL 2027-01-08T16:00").starts_with("ERR missing")

@@ -30,6 +30,8 @@
 - Adding or canceling a visit doesn't change a bed that has been given out. A student can cancel
   only their own visits, but any student can change any part or acknowledge any piece.
 - A local time that a clock change skips or repeats is refused unless it has an offset.
+- A time that could be a range within one day, such as `T09:00-11:00`, is refused, unless its ending
+  is the server's own offset. One such as `T22:00-01:00` is read as a time with an offset.
 - A piece can be acknowledged before its bed is due to finish. Acknowledging the last one tells the
   spool that the plate is clear.
 - A verdict is final. The same one can be sent again until the printer gets its next bed. To undo a

@@ -45,6 +45,12 @@ test "an assembly that needs several beds starts with its longest print" {
   expect plan(9h, ["arm/plate 50x50 pla 3h 2", "arm/tower 9x9 pla 8h 1"]) == ["arm/tower"]
 }
 
+test "four wheel guards that fit two by two are completed on one bed" {
+  var spool = spool_after(["SUBMIT drive/guard 115x85 pla 1h 4", "VISIT +9h"])
+  _ = spool.send_as(printer("prusa"), "CALL 250x210 5 3 10m pla")
+  expect spool.send("PARTS drive").ends_with("printing=4 waiting=0")
+}
+
 test "a bed has at most 500 pieces" { expect plan(100h, ["arm/bead 1x1 pla 1m 1000"]).size == 500 }
 
 // ## The order, against a plain planner

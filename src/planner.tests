@@ -51,6 +51,27 @@ test "four wheel guards that fit two by two are completed on one bed" {
   expect spool.send("PARTS drive").ends_with("printing=4 waiting=0")
 }
 
+// Orders as many pieces of one size as go on a plate in rows and columns, as parts that are
+// submitted either way round.
+fn check_rows(seed: u64) {
+  var rng = random.new(seed), spool = spool_after(["VISIT +9h"])
+  (width, depth) = (1 + rng.below(120), 1 + rng.below(120))
+  (columns, rows, margin, gap) = (1 + rng.below(5), 1 + rng.below(5), rng.below(6), rng.below(4))
+  for row in 0..rows {
+    size = if rng.below(2) == 0 { "{width}x{depth}" } else { "{depth}x{width}" }
+    spool.run(["SUBMIT arm/{row} {size} pla 1m {columns}"])
+  }
+
+  across = 2 * margin + columns * (width + gap) - gap + rng.below(width)
+  along = 2 * margin + rows * (depth + gap) - gap + rng.below(depth)
+  _ = spool.send_as(printer("prusa"), "CALL {across}x{along} {margin} {gap} 10m pla")
+  expect spool.send("ASSEMBLIES").ends_with("printing={rows * columns} waiting=0")
+}
+
+test "an assembly whose pieces fit in rows and columns is completed on one bed" {
+  check_rows(u64(each(0..500)))
+}
+
 test "a bed has at most 500 pieces" { expect plan(100h, ["arm/bead 1x1 pla 1m 1000"]).size == 500 }
 
 // ## The order, against a plain planner

@@ -23,8 +23,9 @@
   has the least print time left, and in a tie the one with the oldest waiting design. What's left is
   filled in the same order, with each assembly's longest prints first, then its largest, and then by
   name. So a steady flow of small assemblies keeps a large one waiting.
-- The packing is greedy, so it can miss an arrangement that would have fitted. It also stops looking
-  for whole assemblies once it has tried 50,000 copies in vain.
+- The packing is greedy, so it can miss an arrangement that would have fitted. A whole assembly is
+  tried with each piece at its snuggest, then with the long sides left to right, and then front to
+  back. It stops looking for whole assemblies once it has tried 50,000 copies in vain.
 - A bed takes its warm-up plus the sum of its pieces' times, and may finish exactly at the visit.
 - A visit is one moment. For a long meeting, enter one for each time that a bed could be unloaded.
 - Adding or canceling a visit doesn't change a bed that has been given out. A student can cancel

@@ -3,7 +3,7 @@
 import server/store
 import ./assemblies { Member }
 import ./geometry { are_apart, has_size, is_within_margins, Plate, Rect }
-import ./packing { has_room, Layout }
+import ./packing { has_room, Layout, Turning }
 import ./parts { Design, DesignId, Minutes, Name, PartName, Verdict }
 import ./rejection { Rejection }
 
@@ -212,7 +212,7 @@ pub fn Draft.new(setup: Setup, start: Moment, unload: Moment) -> Draft {
 
 // Adds one copy of a part's current design. Returns false if it's of another material, or if there
 // isn't the time or the room for it.
-pub fn Draft.add(edit self, member: Member) -> Bool {
+pub fn Draft.add(edit self, member: Member, turning: Turning) -> Bool {
   claim @setup == old @setup and @start == old @start and @unload == old @unload
   claim result == (old self).could_add(member.part.design)
   claim if not result { @pieces == old @pieces }
@@ -229,7 +229,7 @@ pub fn Draft.add(edit self, member: Member) -> Bool {
   design = member.part.design
   if design.material != @setup.material { return false }
   if design.minutes > @minutes_left or @pieces.size == max_pieces { return false }
-  rect = @layout.place(design.footprint) else return false
+  rect = @layout.place(design.footprint, turning) else return false
   @pieces.push(Piece { name: member.name, design_id: member.part.design_id, design, rect })
   @minutes_left -= design.minutes
   true

@@ -38,8 +38,22 @@ pub fn Layout.new(plate: Plate) -> Layout {
   Layout { plate, placed: [], spaces }
 }
 
-// Adds a piece, turned by 90 degrees if that's a better fit. Returns none if there's no room.
-pub fn Layout.place(edit self, size: Footprint) -> Rect? {
+// Which way round to put a piece that fits both ways.
+pub type Turning =
+  | snug  // Whichever is the closer fit.
+  | wide  // Its longer side runs from left to right.
+  | deep  // Its longer side runs from front to back.
+
+fn Turning.avoids(self, way: Footprint) -> Bool {
+  match self {
+    :snug => false
+    :wide => way.width < way.depth
+    :deep => way.depth < way.width
+  }
+}
+
+// Adds a piece, which may be turned by 90 degrees. Returns none if there's no room.
+pub fn Layout.place(edit self, size: Footprint, turning: Turning = :snug) -> Rect? {
   claim @plate == old @plate
   claim (result is not none) == has_room(size, @plate, old @placed)
   claim match result {
@@ -47,29 +61,29 @@ pub fn Layout.place(edit self, size: Footprint) -> Rect? {
     none => @placed == old @placed
   }
 
-  rect = try @best_spot(size)
+  rect = try @best_spot(size, turning)
   @spaces = spaces_around(@spaces, rect, @plate.gap)
   @placed.push(rect)
   rect
 }
 
-fn Layout.best_spot(self, size: Footprint) -> Rect? {
+fn Layout.best_spot(self, size: Footprint, turning: Turning) -> Rect? {
   claim if result is some(rect) { has_size(rect, size) and is_free(rect, @plate, @placed) }
   claim if result is none {
     every space in @spaces { is_too_small(space, size) }
   }
 
-  var best: Rect? = none, least_slack = (0, 0)
+  var best: Rect? = none, least_cost = (false, 0, 0)
   for space in @spaces {
     for way in [size, size.turned()] {
       spare_width = space.right - space.left - way.width
       spare_depth = space.back - space.front - way.depth
       if spare_width < 0 or spare_depth < 0 { continue }
 
-      slack = (min(spare_width, spare_depth), max(spare_width, spare_depth))
-      if best is none or slack < least_slack {
+      cost = (turning.avoids(way), min(spare_width, spare_depth), max(spare_width, spare_depth))
+      if best is none or cost < least_cost {
         best = Rect { ..space, right: space.left + way.width, back: space.front + way.depth }
-        least_slack = slack
+        least_cost = cost
       }
     }
   }

@@ -4,6 +4,7 @@ part planner_lemmas
 
 import ./assemblies { Assembly, Member }
 import ./beds { Draft, Piece }
+import ./packing { Turning }
 
 // Every other change waits while a bed is planned. So once assemblies with this many copies in all
 // have been packed in vain, the rest are left to the second pass. A club never comes near it.
@@ -115,7 +116,7 @@ fn add_what_fits(edit draft: Draft, assembly: Assembly) {
   for done, member in members {
     invariant every earlier in members[..done] { has_its_share(earlier, draft) }
 
-    _ = add_waiting_copies(edit draft, member)
+    _ = add_waiting_copies(edit draft, member, :snug)
   }
 }
 
@@ -171,6 +172,13 @@ fn is_worth_packing(draft: Draft, assembly: Assembly) -> Bool {
 
 // Returns the draft with all of an assembly's waiting copies added, or none if one doesn't fit.
 fn with_all_of(draft: Draft, assembly: Assembly) -> Draft? {
+  // A snug fit for one piece can spoil the rows that would have held them all.
+  with_all_turned(draft, assembly, :snug)
+    else with_all_turned(draft, assembly, :wide)
+    else with_all_turned(draft, assembly, :deep)
+}
+
+fn with_all_turned(draft: Draft, assembly: Assembly, turning: Turning) -> Draft? {
   claim if result is some(fuller) {
     is_built_on(fuller, draft)
       and every piece in added_to(draft, fuller) { is_wanted_by(piece, assembly) }
@@ -189,14 +197,14 @@ fn with_all_of(draft: Draft, assembly: Assembly) -> Draft? {
   for done, member in assembly.members {
     invariant every earlier in assembly.members[..done] { has_every_copy(earlier, trial.pieces) }
 
-    if not add_waiting_copies(edit trial, member) { return none }
+    if not add_waiting_copies(edit trial, member, turning) { return none }
   }
 
   trial
 }
 
 // Adds as many as fit, and returns whether they all did.
-fn add_waiting_copies(edit draft: Draft, member: Member) -> Bool {
+fn add_waiting_copies(edit draft: Draft, member: Member, turning: Turning) -> Bool {
   claim is_built_on(draft, old draft)
   claim every piece in added_to(old draft, draft) { piece.is_new_copy_of(member) }
   claim if result {
@@ -215,7 +223,7 @@ fn add_waiting_copies(edit draft: Draft, member: Member) -> Bool {
   for added in 0..member.part.waiting {
     invariant draft.pieces.count(piece => piece.name == member.name) >= added
 
-    if not draft.add(member) { return false }
+    if not draft.add(member, turning) { return false }
   }
 
   true

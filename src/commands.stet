@@ -32,6 +32,20 @@ pub fn run(edit state: State, context: Context, command: Command) -> List<Text> 
     (old state).has_good_copies_of(state)
   }
 
+  // The rules on beds, verdicts and revisions hold for what this request asked.
+  claim if succeeds {
+    match command {
+      :call(setup) => state.has_answered(old state, context.caller.name, setup, context.now)
+      :acknowledge(bed, selection, verdict) => state.has_taken(old state, bed, selection, verdict)
+      :revise(name, design) => state.has_revised(old state, name, design)
+      else => true
+    }
+  }
+
+  claim if fails and command is :acknowledge(bed, selection, verdict) {
+    context.caller.role is :printer or (old state).cannot_take(bed, selection, verdict)
+  }
+
   role = role_for(command)
   if context.caller.role != role { fail Rejection.forbidden(role.name) }
 

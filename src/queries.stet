@@ -7,6 +7,10 @@ import ./state { State }
 
 // Returns the lines of the reply.
 pub fn run(state: State, context: Context, query: Query) -> List<Text> {
+  claim if query is :ready {
+    succeeds and result == state.ready_assemblies().map(assembly => replies.assembly_line(assembly))
+  }
+
   match query {
     :help => Verb.all.map(verb => verb.usage())
     :assemblies => state.assemblies().map(assembly => replies.assembly_line(assembly))

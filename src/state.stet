@@ -59,17 +59,22 @@ pub fn State.revise(edit self, name: PartName, design: Design) -> Part {
   }
 
   claim if succeeds {
-    @parts.row(key_of(name)) == result
-      and Int(result.design_id) > old @designs_made
-      and result.design == design
-      and result.waiting == result.ordered
-      and result.ordered == (old @parts).row(key_of(name))?.ordered
+    @parts.row(key_of(name)) == result and @has_revised(old self, name, design)
   }
 
   ordered = @part(name).ordered
   part = Part(@new_design_id(), design, ordered)
   @parts.put(key_of(name), part)
   part
+}
+
+// Whether the part has this design under a new number, and its whole order is waiting.
+pub spec fn State.has_revised(self, earlier: State, name: PartName, design: Design) -> Bool {
+  @parts.row(key_of(name)) is some(part)
+    and Int(part.design_id) > earlier.designs_made
+    and part.design == design
+    and part.waiting == part.ordered
+    and part.ordered == earlier.parts.row(key_of(name))?.ordered
 }
 
 pub fn State.reorder(edit self, name: PartName, copies: Copies) -> Part {
@@ -284,6 +289,24 @@ pub fn State.call_in(edit self, printer: Name, setup: Setup, now: Moment) -> Ass
   :print(bed)
 }
 
+// Whether any bed that has changed is this printer's, is for this setup, and runs from now until
+// the next visit.
+pub spec fn State.has_answered(
+  self,
+  earlier: State,
+  printer: Name,
+  setup: Setup,
+  now: Moment,
+) -> Bool {
+  every name: Name {
+    if @beds.row(name) is some(bed) and earlier.beds.row(name) != bed {
+      name == printer and bed.setup == setup and bed.start == now and every key: (Moment, Name) {
+        if earlier.visits.row(key) is not none and key.0 > now { bed.unload <= key.0 }
+      }
+    }
+  }
+}
+
 // Whether it's an unacknowledged copy of a saved part's current design.
 spec fn State.is_new_copy(self, piece: Piece) -> Bool {
   @parts.row(key_of(piece.name)) is some(part)
@@ -357,28 +380,8 @@ pub fn State.acknowledge(
 ) -> List<NumberedPiece> {
   claim keeps_designs(old self, self)
   claim if succeeds and (old self).is_balanced() { @is_balanced() }
-
-  // The selected pieces get the verdict, and their parts' counts follow. Nothing else changes.
-  claim if succeeds {
-    any printer: Name {
-      (old @beds).row(printer) is some(was)
-        and @beds.row(printer) is some(bed)
-        and was.id == id
-        and was.can_take(selection, verdict)
-        and bed.has_taken(was, selection, verdict)
-        and @beds.differs_only_at(old @beds, printer)
-        and follow_verdicts(old @parts, @parts, was, bed)
-    }
-  }
-
-  // It's refused only if the bed isn't there, or can't take the verdict.
-  claim if fails {
-    (every printer: Name { (old @beds).row(printer)?.id != id }) or any printer: Name {
-      (old @beds).row(printer) is some(was)
-        and was.id == id
-        and not was.can_take(selection, verdict)
-    }
-  }
+  claim if succeeds { @has_taken(old self, id, selection, verdict) }
+  claim if fails { (old self).cannot_take(id, selection, verdict) }
 
   (printer, found) = @find_bed(id) else fail Rejection.missing("bed")
   var bed = copy found
@@ -390,6 +393,33 @@ pub fn State.acknowledge(
   }
 
   acknowledged
+}
+
+// Whether the selected pieces got the verdict, their parts' counts followed, and no other piece or
+// part changed.
+pub spec fn State.has_taken(
+  self,
+  earlier: State,
+  id: BedId,
+  selection: Selection,
+  verdict: Verdict,
+) -> Bool {
+  any printer: Name {
+    earlier.beds.row(printer) is some(was)
+      and @beds.row(printer) is some(bed)
+      and was.id == id
+      and was.can_take(selection, verdict)
+      and bed.has_taken(was, selection, verdict)
+      and @beds.differs_only_at(earlier.beds, printer)
+      and follow_verdicts(earlier.parts, @parts, was, bed)
+  }
+}
+
+// Whether the bed isn't there, or can't take the verdict.
+pub spec fn State.cannot_take(self, id: BedId, selection: Selection, verdict: Verdict) -> Bool {
+  (every printer: Name { @beds.row(printer)?.id != id }) or any printer: Name {
+    @beds.row(printer) is some(bed) and bed.id == id and not bed.can_take(selection, verdict)
+  }
 }
 
 fn State.find_bed(self, id: BedId) -> (Name, Bed)? {

@@ -172,6 +172,9 @@ fn is_worth_packing(draft: Draft, assembly: Assembly) -> Bool {
 
 // Returns the draft with all of an assembly's waiting copies added, or none if one doesn't fit.
 fn with_all_of(draft: Draft, assembly: Assembly) -> Draft? {
+  // The claim on `fill` asks this function what fits, so it mustn't turn everything down.
+  claim if needs_one_that_fits(assembly, draft) { result is not none }
+
   // A snug fit for one piece can spoil the rows that would have held them all.
   with_all_turned(draft, assembly, :snug)
     else with_all_turned(draft, assembly, :wide)
@@ -184,6 +187,7 @@ fn with_all_turned(draft: Draft, assembly: Assembly, turning: Turning) -> Draft?
       and every piece in added_to(draft, fuller) { is_wanted_by(piece, assembly) }
   }
 
+  claim if needs_one_that_fits(assembly, draft) { result is not none }
   claim if result is some(fuller) { is_all_on(assembly, fuller.pieces) }
   claim if result is some(fuller) {
     fuller.pieces.size == draft.pieces.size + copies_to_go(assembly)
@@ -284,6 +288,13 @@ pub spec fn completes_one(pieces: [Piece], assemblies: [Assembly], minutes: Int)
     copies_to_go(assembly) > 0
       and minutes_to_go(assembly) <= minutes
       and is_all_on(assembly, pieces)
+  }
+}
+
+// Whether the assembly is waiting for just one copy, and the draft could take it.
+spec fn needs_one_that_fits(assembly: Assembly, draft: Draft) -> Bool {
+  copies_to_go(assembly) == 1 and every member in assembly.members {
+    member.part.waiting == 0 or draft.could_add(member.part.design)
   }
 }
 

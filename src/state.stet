@@ -251,8 +251,9 @@ pub fn State.call_in(edit self, printer: Name, setup: Setup, now: Moment) -> Ass
   // A printer is idle only for the reason that it's given, and a copy is left waiting only if the
   // bed couldn't take it.
   claim match result {
-    :not_unloaded(id) =>
-      (old @beds).row(printer) is some(bed) and bed.id == id and not bed.is_unloaded()
+    :not_unloaded(id) => (old @beds).row(printer) is some(bed)
+      and bed.id == id
+      and bed.pieces.any(piece => piece.verdict is none)
     :no_visit => (old self).next_visit(now) is none
     :nothing_fits(unload) =>
       (old self).next_visit(now) == unload and @has_none_to_add([], setup, now, unload)

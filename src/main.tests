@@ -117,6 +117,25 @@ test "a line that's too long ends the connection" {
   })
 }
 
+test "a request that's cut off isn't run, even if what arrived makes sense" {
+  with_server(() => {
+    start_two_claws()
+    _ = write_bytes("ann", "GOOD 1 1", 1s)
+    close("ann")
+    wait_for_earlier_changes("bo")
+    expect send("bo", "PARTS arm").ends_with("good=0 printing=2 waiting=0")
+  })
+}
+
+test "a connection is closed once it has been silent for 30 minutes" {
+  with_server(() => {
+    scenarios.wait(29m)
+    expect send("ann", "READY") == "OK 0"
+    scenarios.wait(2m)
+    expect write_bytes("bo", "", 1s).is_closed()
+  })
+}
+
 test "a shutdown doesn't wait for an idle client" {
   with_server(() => {
     expect send("ann", "SUBMIT arm/claw 40x30 pla 5m 2").starts_with("OK")

@@ -7,13 +7,26 @@
   cancels one. Would the club rather let such a bed run on to a later visit?
 - **Can two assemblies share a part?** For now a part belongs to one assembly. A bracket that two
   assemblies use is submitted under each, and a spare of one doesn't count for the other.
+- **Should a student be able to cancel someone else's visit?** For now they can't. The visits of one
+  who has left STUDENTS still cut beds short, until the owner gives that name a new token and
+  cancels them. The alternative is to let anyone cancel those, or to ignore them.
+- **Should one account have a quota?** For now all limits are shared. One student can take all 2,000
+  visits, and one client that leaks logged-in connections can shut the rest out until those time
+  out. The alternative is a limit for each name.
+- **Should an assembly that has waited long go first?** For now a one-hour assembly always takes the
+  overnight gap that a 15-hour part needed. The alternative is to favor age, or to keep long gaps
+  for the parts that need them.
+- **Should a printer confirm that it has started and finished a bed?** For now the spool doesn't
+  know. BED still shows a bed after the printer reports another material or it's too late to start,
+  and a mistyped GOOD can make an assembly ready while it's printing. With confirmations, it could
+  requeue such a bed and refuse such a verdict.
 
 ## Rules that must always hold
 1. Parts on a bed never overlap, and never cross its margins.
 2. Every part on a bed uses the material that the printer has loaded.
 3. A bed finishes by the time that someone is next there to unload it.
-4. Good, printing and waiting copies add up to the number ordered. Only a failed piece is queued
-   again, and only once.
+4. Good, printing and waiting copies add up to the number ordered. A verdict queues only a failed
+   piece again, and only once.
 5. A superseded design never counts toward a finished assembly.
 6. A printer never gets a new bed while a piece on its last one hasn't been acknowledged.
 7. What the server has confirmed isn't lost, even if the power fails.

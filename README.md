@@ -12,9 +12,9 @@ only the failed ones are printed again.
     echo $STUDENTS $PRINTERS
     TZ=America/New_York tmp/main --listen 127.0.0.1:7000 --data data
 
-STUDENTS and PRINTERS are lists of `name:token`, separated by commas. Give each printer its own.
-Tokens travel unencrypted, so listen only on a network that you trust. Everything is saved in the
-`--data` folder.
+STUDENTS and PRINTERS are lists of `name:token`, separated by commas. Give each printer its own name
+and token. Tokens travel unencrypted, so listen only on a network that you trust. Everything is
+saved in the `--data` folder.
 
 Connect with any program that sends lines, such as `nc`. Here are Ann and the Prusa, each on their
 own connection:
@@ -61,7 +61,8 @@ change may have been saved. If the connection broke, it may still be on its way 
 it a few seconds before you look.
 
 Lengths are whole millimeters, so round up. A time is `45m`, `2h` or `1h30m`. A *when* is `+2h`, or
-`2027-01-09T15:30` in the server's time zone, or that with an offset.
+`2027-01-09T15:30` in the server's time zone, or that with an offset. It's one moment, and not a
+range. CANCEL needs the exact second, so give it the time that VISITS shows.
 
 | A student sends | To |
 |-|-|
@@ -94,9 +95,10 @@ call again later:
 
 ## How sure it is
 
-**Proved.** The proofs begin at a parsed request and end at the data that's saved or handed to the
-code that writes the reply. They take the store's word for its tables, and don't rule out a panic,
-which would discard that change.
+**Proved.** The proofs are about the spool's operations, and end at the data that's saved or handed
+to the code that writes the reply. They reach back to the parsed request for roles, verdicts,
+REVISE, READY, and a new bed's printer, setup and deadline. They take the store's word for its
+tables, and don't rule out a panic, which would discard that change.
 
 *Beds*
 - Each piece on a new bed is of its part's current saved design. The pieces are that design's size,
@@ -109,8 +111,9 @@ which would discard that change.
   another material, or the bed has no time or no spot left for it, or has 500 pieces.
 - If the packer can fit all of an assembly's waiting copies on the empty bed, the bed gets all the
   waiting copies of that assembly, or of one with no more print time left. This is proved of the
-  planner, while fewer than 50,000 copies are waiting. It doesn't say which arrangements the packer
-  finds, or what else goes on the bed.
+  planner, while fewer than 50,000 copies are waiting. An assembly's last waiting copy is fitted if
+  it can be, but it doesn't say which larger arrangements the packer finds, or what else goes on the
+  bed.
 
 *Counts*
 - A part's good, printing and waiting copies add up to the number ordered. Starting from an empty
@@ -136,10 +139,12 @@ which would discard that change.
 **Only tested**
 - The rest of the order in NOTES.md: ties, the further whole assemblies, and the single copies. Beds
   are compared with a plain planner's, on parts as wide as the plate, where it's clear what fits.
+- That an assembly whose pieces are all one size is completed if they fit in rows and columns.
 - What SUBMIT, ORDER, SCRAP, REMOVE, RETIRE, VISIT and CANCEL accept and change, beyond the rules
   above, along with STUCK, reading requests and writing replies. Random seasons of requests are
-  compared with a model that sees only the protocol's text.
+  compared with a model that sees only the protocol's text. It checks `no-time` by playing the
+  coming visits.
 - Time zones, logging in, the limits, and that no token is sent back, logged or saved.
 - That confirmed changes survive crashes, power failures and a full disk, and that requests which
   arrive together don't interfere.
-- The largest spool that the limits allow, where the slowest request took about 0.1 s.
+- The largest spool that the limits allow, where the slowest request took about 0.5 s.

@@ -1,25 +1,7 @@
 # Notes
 
 ## Open questions
-- **What if nothing can finish before the next visit?** The spec says that a bed finishes before
-  someone is *next* there, so the printer stays idle until that visit has passed, and with no visit
-  planned it prints nothing. A part that's longer than every gap between visits waits until someone
-  cancels one. Would the club rather let such a bed run on to a later visit?
-- **Can two assemblies share a part?** For now a part belongs to one assembly. A bracket that two
-  assemblies use is submitted under each, and a spare of one doesn't count for the other.
-- **Should a student be able to cancel someone else's visit?** For now they can't. The visits of one
-  who has left STUDENTS still cut beds short, until the owner gives that name a new token and
-  cancels them. The alternative is to let anyone cancel those, or to ignore them.
-- **Should one account have a quota?** For now all limits are shared. One student can take all 2,000
-  visits, and one client that leaks logged-in connections can shut the rest out until those time
-  out. The alternative is a limit for each name.
-- **Should an assembly that has waited long go first?** For now a one-hour assembly always takes the
-  overnight gap that a 15-hour part needed. The alternative is to favor age, or to keep long gaps
-  for the parts that need them.
-- **Should a printer confirm that it has started and finished a bed?** For now the spool doesn't
-  know. BED still shows a bed after the printer reports another material or it's too late to start,
-  and a mistyped GOOD can make an assembly ready while it's printing. With confirmations, it could
-  requeue such a bed and refuse such a verdict.
+None.
 
 ## Rules that must always hold
 1. Parts on a bed never overlap, and never cross its margins.
@@ -30,22 +12,38 @@
 5. A superseded design never counts toward a finished assembly.
 6. A printer never gets a new bed while a piece on its last one hasn't been acknowledged.
 7. What the server has confirmed isn't lost, even if the power fails.
+8. A dated assembly's copy is never left off a bed to make room or time for a piece that's due
+   later, or is undated.
+9. If the club does just what a forecast supposes, each assembly becomes ready exactly when it said.
+10. With no dates set, all assemblies are one group, so dates play no part in any bed.
 
 ## Other rules
-- A bed first takes each assembly whose waiting copies can all go on it, starting with the one that
-  has the least print time left, and in a tie the one with the oldest waiting design. What's left is
-  filled in the same order, with each assembly's longest prints first, then its largest, and then by
-  name. So a steady flow of small assemblies keeps a large one waiting.
+- Assemblies due at the same moment form a group, and the undated ones form the last. A bed serves
+  the groups earliest first, and gives each its whole assemblies and single copies before the next.
+- From a group, a bed first takes each assembly whose waiting copies can all go on it, starting with
+  the one that has the least print time left, and in a tie the one with the oldest waiting design.
+  Single copies follow in the same order, with each assembly's longest prints first, then its
+  largest, and then by name.
+- Beyond that tie, age earns no priority. A steady flow of small assemblies keeps a large one
+  waiting, unless it's given an earlier date.
+- A date stays in force after it passes, and after its assembly is ready. It goes when it's cleared,
+  or the assembly is retired or loses its last part.
 - The packing is greedy, so it can miss an arrangement that would have fitted. A whole assembly is
   tried with each piece at its snuggest, then with the long sides left to right, and then front to
-  back. It stops looking for whole assemblies once it has tried 50,000 copies in vain.
+  back. It stops looking for a group's whole assemblies once it has tried 50,000 of that group's
+  copies in vain.
+- A bed aims only for the next visit. If nothing can finish by then, or no visit is planned, the
+  printer stays idle. A part that's longer than every gap waits until someone cancels a visit.
 - A bed takes its warm-up plus the sum of its pieces' times, and may finish exactly at the visit.
 - A visit is one moment. For a long meeting, enter one for each time that a bed could be unloaded.
 - Adding or canceling a visit doesn't change a bed that has been given out. A student can cancel
-  only their own visits, but any student can change any part or acknowledge any piece.
+  only their own visits, even if another has left STUDENTS. But any student can change any part or
+  date, or acknowledge any piece.
 - A local time that a clock change skips or repeats is refused unless it has an offset.
 - A time that could be a range within one day, such as `T09:00-11:00`, is refused, unless its ending
   is the server's own offset. One such as `T22:00-01:00` is read as a time with an offset.
+- Printers confirm nothing. BED still shows a bed after its printer reports another material, or
+  it's too late to start.
 - A piece can be acknowledged before its bed is due to finish. Acknowledging the last one tells the
   spool that the plate is clear.
 - A verdict is final. The same one can be sent again until the printer gets its next bed. To undo a
@@ -54,10 +52,17 @@
   acknowledged. Every REVISE supersedes, even if the numbers are the same.
 - ORDER can't go below the copies that are good or printing.
 - An assembly is the parts submitted so far, so submit them all before trusting READY.
+- Assemblies share no parts. A bracket that two of them use is submitted under each, and a spare of
+  one doesn't count for the other.
 - PRINTERS and STUCK go by each printer's last call, however long ago that was. STUCK ignores a
   printer that can no longer log in. PRINTERS still lists it, so that its last bed can be found.
 - For STUCK, a printer with unacknowledged pieces is taken up until the first coming visit by which
   its bed has finished. A part whose time and warm-up would fill a gap exactly is `no-time`.
+- A forecast unloads a bed at the first coming visit by which it has finished, whichever visit it was
+  planned for. It never unloads a printer that can no longer log in, so those copies stay in `left`.
+- If two visits are a second apart, a forecast has the calls that follow the first come before the
+  second's unloading. Like real calls at that moment, they aim for the visit after the second.
+- There are no quotas. All limits are shared, so one account can take every visit or connection.
 - Limits: 5,000 parts, 1,000 copies of each, 500 pieces on a bed, 2,000 coming visits, lengths of
   10,000 mm, times of 720 hours, names of 40 letters, digits and `- _ . +`, and lines of 4,096
   bytes. A connection that's silent for 30 minutes is closed.

@@ -71,6 +71,7 @@ range. CANCEL needs the exact second, so give it the time that VISITS shows.
 | `ORDER assembly/part copies` | Change the number ordered |
 | `SCRAP assembly/part copies` | Print good copies again, after they're broken or lost |
 | `REMOVE assembly/part`, `RETIRE assembly` | Drop a part, or a whole assembly |
+| `DUE assembly when`, `DUE assembly none` | Set or clear the date that it's needed by. Its line then ends with `due=TIME` |
 | `VISIT when`, `CANCEL when` | Say that they'll be there to unload, or take that back |
 | `GOOD bed piece...`, `FAILED bed piece...` | Acknowledge pieces by number. `rest` is all that haven't been |
 

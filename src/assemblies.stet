@@ -2,7 +2,7 @@
 import ./parts { Name, Part, PartName }
 
 pub data Member { name: PartName, part: Part }
-pub data Assembly { name: Name, members: List<Member> }
+pub data Assembly { name: Name, members: List<Member>, due: Moment? }
 
 pub fn Assembly.is_ready(self) -> Bool {
   // It's ready exactly when no copy of any of its parts is still to come.
@@ -13,7 +13,7 @@ pub fn Assembly.is_ready(self) -> Bool {
 }
 
 // Returns the assemblies in the order that their first members come in.
-pub fn by_assembly(members: [Member]) -> List<Assembly> {
+pub fn by_assembly(members: [Member], due_of: fn(Name) -> Moment?) -> List<Assembly> {
   claim every member in members {
     any assembly in result { assembly.name == member.name.assembly }
   }
@@ -25,5 +25,5 @@ pub fn by_assembly(members: [Member]) -> List<Assembly> {
 
   members
     .group_by(member => member.name.assembly)
-    .map((name, group) => Assembly { name, members: group })
+    .map((name, group) => Assembly { name, members: group, due: due_of(name) })
 }

@@ -1,4 +1,5 @@
 // Carries out the requests that change the spool.
+import zone { Zone }
 import ./access { Role }
 import ./context { Context }
 import ./protocol { Command }
@@ -10,7 +11,7 @@ import ./times { When }
 fn role_for(command: Command) -> Role {
   match command {
     :submit(..) | :revise(..) | :reorder(..) | :scrap(..) => :student
-    :remove_part(_) | :remove_assembly(_) => :student
+    :remove_part(_) | :remove_assembly(_) | :set_due(..) => :student
     :visit(_) | :cancel(_) | :acknowledge(..) => :student
     :call(_) => :printer
   }
@@ -62,6 +63,10 @@ pub fn run(edit state: State, context: Context, command: Command) -> List<Text> 
       state.remove_assembly(name)
       []
     }
+    :set_due(name, when) => {
+      state.set_due(name, when.map(time => time.moment(context.now, context.zone)), context.now)
+      [replies.assembly_line(state.assembly(name), context.zone)]
+    }
     :visit(when) => {
       visit = visit_at(when, context)
       state.plan_visit(visit, context.now)
@@ -78,7 +83,7 @@ pub fn run(edit state: State, context: Context, command: Command) -> List<Text> 
     }
     :acknowledge(bed, selection, verdict) => {
       pieces = state.acknowledge(bed, selection, verdict)
-      acknowledgment_lines(state, pieces)
+      acknowledgment_lines(state, pieces, context.zone)
     }
   }
 }
@@ -88,9 +93,9 @@ fn visit_at(when: When, context: Context) -> Visit {
 }
 
 // Returns the pieces, and then their assemblies, so that a student sees which are now ready.
-fn acknowledgment_lines(state: State, pieces: [NumberedPiece]) -> List<Text> {
+fn acknowledgment_lines(state: State, pieces: [NumberedPiece], local: Zone) -> List<Text> {
   names = Set.of(pieces.map(each => each.piece.name.assembly))
   touched = state.assemblies().filter(assembly => names.has(assembly.name))
   pieces.map(each => replies.piece_line(state, each.number, each.piece))
-    + touched.map(assembly => replies.assembly_line(assembly))
+    + touched.map(assembly => replies.assembly_line(assembly, local))
 }

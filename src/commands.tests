@@ -259,6 +259,62 @@ test "a retired assembly is gone, but its bed still has to be unloaded" {
   expect spool.call("prusa").contains("part=arm2/pin")
 }
 
+// ## Due dates
+
+test "a date ends its assembly's line, until it's replaced or cleared" {
+  var spool = spool_after(["SUBMIT drive/gear 20x20 pla 1h 4"])
+  undated = "OK 1\nassembly drive ready=no ordered=4 good=0 printing=0 waiting=4"
+  for (when, ending) in [
+    ("none", ""),
+    ("+7h", " due=2027-01-08T22:00:00-05:00"),
+    ("2027-07-01T13:00Z", " due=2027-07-01T09:00:00-04:00"),
+    ("NONE", ""),
+  ] {
+    expect spool.send("DUE drive {when}") == undated + ending
+    expect spool.send("ASSEMBLIES") == undated + ending
+  }
+}
+
+test "a date has to come from a student, be for a real assembly and be in the future" {
+  var spool = spool_after(["SUBMIT drive/gear 20x20 pla 1h 4"])
+  for request in ["DUE wing +1h", "DUE wing none", "DUE wing 2020-01-01T09:00", "DUE driv +1h"] {
+    expect spool.send(request) == "ERR missing there's no such assembly"
+  }
+
+  for when in ["2020-01-01T09:00", "+0m", "2027-01-08T15:00:00.5"] {
+    expect spool.send("DUE drive {when}") == "ERR past a due date has to be in the future"
+  }
+
+  for when in ["soon", "2027-01-09", "2027-01-09T15:30-17:00", "9999-12-31T23:59"] {
+    expect spool.send("DUE drive {when}").starts_with("ERR bad")
+  }
+
+  expect spool.send("DUE drive") == "ERR usage DUE assembly when|none"
+  expect spool.send_as(printer("prusa"), "DUE drive +1h").starts_with("ERR forbidden")
+}
+
+test "a date stays after it passes, after its assembly is ready, and through a revision" {
+  var spool = spool_with_arm_printing()
+  spool.run(["DUE arm +1h"])
+  spool.now += 3h
+  ready = "assembly arm ready=yes ordered=3 good=3 printing=0 waiting=0"
+  ending = " due=2027-01-08T16:00:00-05:00"
+  expect spool.send("GOOD 1 rest").ends_with(ready + ending)
+  expect spool.list("READY") == [ready + ending]
+
+  spool.run(["REVISE arm/claw 30x167 pla 45m"])
+  expect spool.send("ASSEMBLIES").ends_with(ending)
+}
+
+test "a date goes with its assembly's last part, and doesn't come back" {
+  var spool = spool_with_arm_printing()
+  spool.run(["SUBMIT arm2/pin 5x5 pla 5m 1", "DUE arm +1h", "DUE arm2 +1h", "REMOVE arm/beam"])
+  expect spool.list("ASSEMBLIES").map(line => line.contains("due=")) == [true, true]
+
+  spool.run([each("REMOVE arm/claw", "RETIRE arm"), "SUBMIT arm/claw 30x167 pla 45m 2"])
+  expect spool.list("ASSEMBLIES").map(line => line.contains("due=")) == [false, true]
+}
+
 // ## Odd input
 
 test "a request with any one word replaced gets a well-formed reply" (word: Text, position: u8) {
@@ -266,6 +322,7 @@ test "a request with any one word replaced gets a well-formed reply" (word: Text
     (student("ann"), "SUBMIT arm/pin 5x5 pla 1h5m 2"),
     (student("ann"), "ORDER arm/claw 3"),
     (student("ann"), "VISIT 2027-01-09T08:00"),
+    (student("ann"), "DUE arm 2027-01-09T08:00"),
     (student("ann"), "FAILED 1 2"),
     (printer("ender"), "CALL 220x220 5 3 10m pla"),
   )

@@ -67,6 +67,9 @@ test "every kind of change survives a power failure just after its reply" {
       ("prusa", "CALL 180x180 5 3 10m tpu"),  // It stays idle, but its setup is saved.
       ("ann", "VISIT 2030-01-01T09:00Z"),
       ("prusa", "CALL 220x220 5 3 10m pla"),
+      ("ann", "DUE arm +5h"),
+      ("ann", "DUE lift +6h"),
+      ("ann", "DUE arm none"),
       ("ann", "GOOD 1 1 2"),
       ("ann", "SCRAP arm/claw 1"),
       ("ann", "ORDER arm/claw 4"),

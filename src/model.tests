@@ -36,6 +36,7 @@ type Model {
   loads: Map<Machine, Load> = Map(),   // Each printer's latest bed.
   loaded: Map<Machine, Text> = Map(),  // The material in each printer's latest call.
   visits: List<(Moment, Name)> = [],
+  dues: Map<Text, Moment> = Map(),
   designs: Set<Int> = Set(),
   beds: List<Int> = [],
 }
@@ -142,6 +143,25 @@ fn Model.drop(edit self, edit spool: Spool, part: Str) {
   reply = spool.send(if is_whole { "RETIRE {assembly_of(part)}" } else { "REMOVE {part}" })
   expect reply.starts_with(if dropped.is_empty() { "ERR missing" } else { "OK" })
   for other in dropped { @orders.swap_remove(other) }
+  if @parts_of(assembly_of(part)).is_empty() { @dues.swap_remove(assembly_of(part)) }
+}
+
+// Sets or clears a date. There are few to choose from, so that ties are common.
+fn Model.date(edit self, edit spool: Spool, assembly: Str) {
+  hours = @rng.below(4)
+  is_cleared = @rng.below(5) == 0
+  reply = spool.send(if is_cleared { "DUE {assembly} none" } else { "DUE {assembly} +{hours}h" })
+  if @parts_of(assembly).is_empty() {
+    expect reply.starts_with("ERR missing")
+  } else if is_cleared {
+    expect reply.starts_with("OK")
+    @dues.swap_remove(assembly)
+  } else if hours == 0 {
+    expect reply.starts_with("ERR past")
+  } else {
+    expect reply.starts_with("OK")
+    @dues[assembly] = spool.now + 1h * hours
+  }
 }
 
 fn Model.visit(edit self, edit spool: Spool) {
@@ -314,6 +334,13 @@ fn Model.check_counts(self, edit spool: Spool) {
   expect spool.list("READY").map(line => subject(line)) == ready
 }
 
+fn Model.check_dates(self, edit spool: Spool) {
+  for line in spool.list("ASSEMBLIES") {
+    due = if line.contains(" due=") { time.parse(field(line, "due")) } else { none }
+    expect due == @dues.get(subject(line))
+  }
+}
+
 fn Model.check_bed(self, edit spool: Spool, machine: Machine) {
   lines = spool.list("BED {machine.name}")[1..]
   pieces = @loads[machine].pieces
@@ -386,9 +413,9 @@ fn Model.would_get(self, spool: Spool, machine: Machine, part: Str) -> Bool {
 
 fn play_season(seed: u64) {
   var spool = Spool {}, model = Model { rng: random.new(seed) }
-  for _ in 0..150 {
+  for _ in 0..165 {
     part = "{model.pick(assemblies)}/{model.pick(["a", "b"])}"
-    match model.rng.below(32) {
+    match model.rng.below(35) {
       0..=4 => model.design(edit spool, part)
       5..=7 => model.change_order(edit spool, part)
       8 => model.drop(edit spool, part)
@@ -401,10 +428,12 @@ fn play_season(seed: u64) {
         model.check_stuck(edit spool)
         model.check_stuck_with_fewer_printers(spool)
       }
+      25..=27 => model.date(edit spool, assembly_of(part))
       else => model.acknowledge(edit spool)
     }
 
     model.check_counts(edit spool)
+    model.check_dates(edit spool)
   }
 }
 

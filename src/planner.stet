@@ -150,7 +150,7 @@ fn waiting_parts(assembly: Assembly) -> Assembly {
 
   var members = assembly.members.filter(member => member.part.waiting > 0)
   members.sort_by(member => -member.part.design.footprint.area())
-  Assembly { name: assembly.name, members }
+  Assembly { name: assembly.name, members, due: assembly.due }
 }
 
 fn waiting_copies(assembly: Assembly) -> Int { assembly.members.sum(member => member.part.waiting) }

@@ -26,6 +26,7 @@ pub type Command =
   | scrap(name: PartName, copies: Copies)
   | remove_part(name: PartName)
   | remove_assembly(name: Name)
+  | set_due(assembly: Name, when: When?)
   | visit(When)
   | cancel(When)
   | call(Setup)
@@ -38,6 +39,7 @@ pub table Verb | arguments: Str {
   scrap        | "assembly/part copies"
   remove       | "assembly/part"
   retire       | "assembly"
+  due          | "assembly when|none"
   parts        | "assembly"
   assemblies   | ""
   ready        | ""
@@ -70,6 +72,8 @@ pub fn parse(line: Str) -> Request {
     (:scrap, [name, copies]) => :command(:scrap(parse_part_name(name), parse_copies(copies)))
     (:remove, [name]) => :command(:remove_part(parse_part_name(name)))
     (:retire, [assembly]) => :command(:remove_assembly(parse_name(assembly)))
+    (:due, [assembly, "none"]) => :command(:set_due(parse_name(assembly), none))
+    (:due, [assembly, when]) => :command(:set_due(parse_name(assembly), parse_when(when)))
     (:parts, [assembly]) => :query(:parts(parse_name(assembly)))
     (:assemblies, []) => :query(:assemblies)
     (:ready, []) => :query(:ready)

@@ -8,13 +8,16 @@ import ./state { State }
 // Returns the lines of the reply.
 pub fn run(state: State, context: Context, query: Query) -> List<Text> {
   claim if query is :ready {
-    succeeds and result == state.ready_assemblies().map(assembly => replies.assembly_line(assembly))
+    succeeds
+      and result
+        == state.ready_assemblies().map(assembly => replies.assembly_line(assembly, context.zone))
   }
 
   match query {
     :help => Verb.all.map(verb => verb.usage())
-    :assemblies => state.assemblies().map(assembly => replies.assembly_line(assembly))
-    :ready => state.ready_assemblies().map(assembly => replies.assembly_line(assembly))
+    :assemblies => state.assemblies().map(assembly => replies.assembly_line(assembly, context.zone))
+    :ready =>
+      state.ready_assemblies().map(assembly => replies.assembly_line(assembly, context.zone))
     :parts(name) =>
       state.assembly(name).members.map(member => replies.part_line(member.name, member.part))
     :stuck => stuck_lines(state, context)

@@ -9,7 +9,7 @@ pub type Rejection =
   | settled(piece: Int, verdict: Text)
   | started(copies: Int)
   | fewer(good: Int)
-  | past
+  | past(Text)  // This says what the time was for.
   | full
 
 pub fn Rejection.reply(self) -> Text {
@@ -23,7 +23,7 @@ pub fn Rejection.reply(self) -> Text {
     :settled(piece, verdict) => "ERR settled piece {piece} is already marked {verdict}"
     :started(copies) => "ERR started good and printing copies already come to {copies}"
     :fewer(good) => "ERR fewer good copies only come to {good}"
-    :past => "ERR past a visit has to be in the future"
+    :past(kind) => "ERR past a {kind} has to be in the future"
     :full => "ERR full the spool has no room for more of those"
   }
 }

@@ -21,11 +21,12 @@ pub fn part_line(name: PartName, part: Part) -> Text {
     + " good={part.good} printing={part.printing} waiting={part.waiting}"
 }
 
-pub fn assembly_line(assembly: Assembly) -> Text {
+pub fn assembly_line(assembly: Assembly, local: Zone) -> Text {
   all = assembly.members.map(member => member.part)
   "assembly {assembly.name} ready={yes_or_no(assembly.is_ready())}"
     + " ordered={all.sum(part => part.ordered)} good={all.sum(part => part.good)}"
     + " printing={all.sum(part => part.printing)} waiting={all.sum(part => part.waiting)}"
+    + if assembly.due is some(due) { " due={times.text(due, local)}" } else { "" }
 }
 
 pub fn visit_line(visit: Visit, local: Zone) -> Text {

@@ -27,11 +27,15 @@ pub data Visit { at: Moment, student: Name }
 // A visit's key says all that there is to know about it.
 data Planned {}
 
+// When an assembly is needed.
+data Due { at: Moment }
+
 pub type State {
   parts: store.Table<PartKey, Part> = store.Table(max_rows: max_parts),
   visits: store.Table<(Moment, Name), Planned> = store.Table(max_rows: max_visits),
   setups: store.Table<Name, Setup> = store.Table(),  // What each printer last reported.
   beds: store.Table<Name, Bed> = store.Table(),  // Each printer's latest, by the printer's name.
+  dues: store.Table<Name, Due> = store.Table(),  // By the assembly's name.
   designs_made: Int = 0,
   beds_made: Int = 0,
 }
@@ -95,6 +99,7 @@ pub fn State.scrap(edit self, name: PartName, copies: Copies) -> Part {
 pub fn State.remove_part(edit self, name: PartName) {
   if not @parts.has(key_of(name)) { fail Rejection.missing("part") }
   @parts.remove(key_of(name))
+  if not @has_assembly(name.assembly) { @dues.remove(name.assembly) }
 }
 
 fn State.part(self, name: PartName) -> Part {
@@ -139,7 +144,19 @@ pub fn State.assembly(self, name: Name) -> Assembly {
   members =
     @parts.all().under(name).to_list().map(((key, part)) => Member { name: name_of(key), part })
   if members.is_empty() { fail Rejection.missing("assembly") }
-  Assembly { name, members }
+  Assembly { name, members, due: @due_of(name) }
+}
+
+fn State.has_assembly(self, name: Name) -> Bool { @parts.all().under(name).first() is not none }
+
+fn State.due_of(self, name: Name) -> Moment? { @dues.get(name)?.at }
+
+// Sets or replaces an assembly's date, or clears it if `due` is none.
+pub fn State.set_due(edit self, name: Name, due: Moment?, now: Moment) {
+  if not @has_assembly(name) { fail Rejection.missing("assembly") }
+  at = due else return @dues.remove(name)
+  if at <= now { fail Rejection.past("due date") }
+  @dues.put(name, Due { at })
 }
 
 pub fn State.remove_assembly(edit self, name: Name) {
@@ -169,7 +186,7 @@ pub fn State.assemblies(self) -> List<Assembly> {
     }
   }
 
-  by_assembly(members)
+  by_assembly(members, name => @due_of(name))
 }
 
 pub fn State.ready_assemblies(self) -> List<Assembly> {
@@ -188,7 +205,7 @@ proof fn State.ready_means_finished(self, assembly: Assembly) {
 // ## Visits
 
 pub fn State.plan_visit(edit self, visit: Visit, now: Moment) {
-  if visit.at <= now { fail Rejection.past }
+  if visit.at <= now { fail Rejection.past("visit") }
   for key in @visits.all().through(now).keys() { @visits.remove(key) }
 
   key = (visit.at, visit.student)

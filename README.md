@@ -2,8 +2,8 @@
 
 A TCP server for a robotics club's 3D printers. Students submit parts and say when they'll be in
 the shop. When a printer calls in, it gets a bedful that will finish before someone is next there,
-favoring the pieces that complete a whole assembly. Students mark each piece good or failed, and
-only the failed ones are printed again.
+favoring what's due first, and then the pieces that complete a whole assembly. Students mark each
+piece good or failed, and only the failed ones are printed again.
 
 ## Running it
 
@@ -93,6 +93,13 @@ call again later:
 - `not-unloaded`: its last bed has pieces that nobody has acknowledged. If it never received that
   bed, it can fetch it with `BED`. If it's then too late or the material has changed, a student
   requeues the pieces with `FAILED bed rest`.
+
+### Due dates
+
+Assemblies that are due at the same moment form a group, and the undated ones form the last. A bed
+serves the earliest group first, with whole assemblies and then single copies, and the next gets
+what's left. Two requests with `+2h` may fall in different seconds, so write the time out to put
+assemblies in one group. A date stays until it's cleared, or its assembly has no parts left.
 
 ## How sure it is
 

@@ -12,6 +12,10 @@ pub fn Assembly.is_ready(self) -> Bool {
   @members.all(member => member.part.good == member.part.ordered)
 }
 
+// Lower ranks come first. Assemblies that are due at the same moment share one, and the undated
+// ones have the last.
+pub fn Assembly.rank(self) -> Int { @due?.micros() else Int.max_value() }
+
 // Returns the assemblies in the order that their first members come in.
 pub fn by_assembly(members: [Member], due_of: fn(Name) -> Moment?) -> List<Assembly> {
   claim every member in members {

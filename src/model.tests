@@ -74,6 +74,8 @@ fn Model.pick<T: Copy>(edit self, choices: [T]) -> T { choices[@rng.below(choice
 
 fn Model.order(self, part: Str) -> Order { @orders.get(part) else panic("{part} wasn't ordered") }
 
+fn Model.due(self, part: Str) -> Moment? { @dues.get(assembly_of(part)) }
+
 fn Model.printing(self, part: Str) -> Int {
   design = @order(part).design
   var count = 0
@@ -264,15 +266,19 @@ fn Model.call(edit self, edit spool: Spool, machine: Machine, material: Str) {
     return
   }
 
-  can_complete = printable.any(part => @waiting_in(assembly_of(part)) == 1)
+  earliest = printable.filter_map(part => @due(part)).min()
+  urgent = printable.filter(part => @due(part) == earliest)
+  can_complete = urgent.any(part => @waiting_in(assembly_of(part)) == 1)
   finish = spool.now + 1m * (machine.warm_up + @load_bed(machine, material, lines))
   expect finish <= visit
   expect time.parse(field(lines[1], "finish")) == finish
   expect time.parse(field(lines[1], "unload")) == visit
 
-  // If one piece would complete an assembly, the bed completes at least one.
+  // The earliest group that has anything to print goes first. If one piece would complete an
+  // assembly of that group, the bed completes at least one of them.
+  expect urgent.has(field(lines[2], "part"))
   if can_complete {
-    expect printable.any(part => @waiting_in(assembly_of(part)) == 0)
+    expect urgent.any(part => @waiting_in(assembly_of(part)) == 0)
   }
 }
 

@@ -6,14 +6,24 @@ import ./assemblies { Assembly, Member }
 import ./beds { Draft, Piece }
 import ./packing { Turning }
 
-// Every other change waits while a bed is planned. So once assemblies with this many copies in all
-// have been packed in vain, the rest are left to the second pass. A club never comes near it.
+// Every other change waits while a bed is planned. So once this many of a group's copies have been
+// packed in vain, its other assemblies are left to the second pass. A club never comes near it.
 const max_wasted_copies = 50_000
+
+// Serves the assemblies in groups that share a date, earliest first, and the undated ones last.
+pub fn fill(edit draft: Draft, assemblies: [Assembly]) {
+  for group in earliest_first(assemblies) { add_group(edit draft, group) }
+}
+
+fn earliest_first(assemblies: [Assembly]) -> List<List<Assembly>> {
+  groups = assemblies.group_by(assembly => assembly.rank())
+  groups.keys().sorted().map(rank => groups[rank])
+}
 
 // First it adds each assembly whose waiting copies can all go on the bed, since that completes it.
 // Then it fills what's left with single copies. Both passes begin with the assembly that has the
 // least printing left.
-pub fn fill(edit draft: Draft, assemblies: [Assembly]) {
+fn add_group(edit draft: Draft, assemblies: [Assembly]) {
   claim is_built_on(draft, old draft)
   claim every piece in added_to(old draft, draft) { is_wanted(piece, assemblies) }
 
@@ -172,7 +182,7 @@ fn is_worth_packing(draft: Draft, assembly: Assembly) -> Bool {
 
 // Returns the draft with all of an assembly's waiting copies added, or none if one doesn't fit.
 fn with_all_of(draft: Draft, assembly: Assembly) -> Draft? {
-  // The claim on `fill` asks this function what fits, so it mustn't turn everything down.
+  // The claim on `add_group` asks this function what fits, so it mustn't turn everything down.
   claim if needs_one_that_fits(assembly, draft) { result is not none }
 
   // A snug fit for one piece can spoil the rows that would have held them all.

@@ -5,9 +5,10 @@ import ./helpers { printer, Spool, spool_after }
 
 // Returns the names of the pieces that go on a 100 mm square plate, which takes 10 minutes to warm
 // up and has PLA loaded.
-fn plan(time: Duration, submissions: [Str]) -> List<Text> {
+fn plan(time: Duration, submissions: [Str], dates: [Str] = []) -> List<Text> {
   var spool = spool_after([])
   for submission in submissions { spool.run(["SUBMIT {submission}"]) }
+  for date in dates { spool.run(["DUE {date}"]) }
 
   plate = Plate { size: Footprint { width: 100, depth: 100 }, margin: 0, gap: 0 }
   var draft = Draft(Setup { plate, warm_up: 10, material: "pla" }, spool.now, spool.now + time)
@@ -74,6 +75,44 @@ test "an assembly whose pieces fit in rows and columns is completed on one bed" 
 
 test "a bed has at most 500 pieces" { expect plan(100h, ["arm/bead 1x1 pla 1m 1000"]).size == 500 }
 
+// ## Due dates
+
+fn plan_three_hours(dates: [Str]) -> List<Text> {
+  plan(
+    3h,
+    ["drive/gear 20x20 pla 1h 4", "badge/tag 20x20 pla 30m 1", "hook/tip 20x20 pla 1h 1"],
+    dates,
+  )
+}
+
+test "a dated assembly's single copies go ahead of completing a later one" {
+  expect plan_three_hours([]) == ["badge/tag", "hook/tip", "drive/gear"]
+  expect plan_three_hours(["badge +3h"]) == ["badge/tag", "hook/tip", "drive/gear"]
+  expect plan_three_hours(["drive +7h"]) == ["drive/gear", "drive/gear", "badge/tag"]
+  expect plan_three_hours(["drive +6h", "hook +9h"]) == ["drive/gear", "drive/gear", "badge/tag"]
+}
+
+test "among assemblies that are due together, a whole one goes first" {
+  expect plan_three_hours(["drive +6h", "hook +6h"]) == ["hook/tip", "drive/gear", "badge/tag"]
+}
+
+test "even the most distant date goes ahead of none" {
+  expect plan_three_hours(["drive 9998-12-31T23:59"]) == ["drive/gear", "drive/gear", "badge/tag"]
+}
+
+test "copies that one group tried in vain don't cost the next its whole assemblies" {
+  var spool = spool_after([
+    "SUBMIT arm/hub 150x150 pla 1m 2",
+    "SUBMIT lift/drum 150x150 pla 1h 1",
+    "VISIT +9h",
+  ])
+  for i in 0..100 {
+    spool.run(["SUBMIT {i}/beam 300x9 pla 1m 500", "DUE {i} +1h"])
+  }
+
+  expect spool.call("prusa").contains("piece 1 part=lift/drum")
+}
+
 // ## The order, against a plain planner
 // Every part here is a strip as wide as the plate, and too long to be turned. Strips fit exactly
 // when their depths add up to no more than the plate's, so the plain planner needs no packer, and
@@ -123,8 +162,17 @@ fn plain_queue(strips: [Strip]) -> List<List<Strip>> {
 }
 
 // Returns the names of a bed's pieces.
-fn plain_plan(strips: [Strip], minutes: Int) -> List<Text> {
-  var room = Room { depth: plate_depth, minutes }, names = List<Text>(), singles = List<Strip>()
+fn plain_plan(strips: [Strip], due_years: Map<Text, Int>, minutes: Int) -> List<Text> {
+  var room = Room { depth: plate_depth, minutes }, names = List<Text>()
+  for year in [some(2030), some(2031), some(2032), none] {
+    names += plain_group(edit room, strips.filter(strip => due_years.get(strip.assembly) == year))
+  }
+
+  names
+}
+
+fn plain_group(edit room: Room, strips: [Strip]) -> List<Text> {
+  var names = List<Text>(), singles = List<Strip>()
   for copies in plain_queue(strips) {
     var trial = copy room
     added = trial.fill(copies)
@@ -160,21 +208,45 @@ fn design_strip(
   strips[name] = Strip { assembly, name, design, depth, is_pla, minutes, waiting: copies }
 }
 
+// Makes an assembly due at the start of one of three years, or clears its date.
+fn change_date(
+  edit spool: Spool,
+  edit due_years: Map<Text, Int>,
+  edit rng: random.Rng,
+  assembly: Str,
+) {
+  if rng.below(4) == 0 {
+    spool.run(["DUE {assembly} none"])
+    due_years.swap_remove(assembly)
+  } else {
+    year = 2030 + rng.below(3)
+    spool.run(["DUE {assembly} {year}-01-01T00:00"])
+    due_years[assembly] = year
+  }
+}
+
 // Plans ten beds. Each has new parts and failed pieces to choose from, in assemblies that may be
 // partly good or printing.
-fn compare_beds(seed: u64) {
+fn compare_beds(seed: u64, has_dates: Bool) {
   var spool = Spool {}, strips = Map<Text, Strip>(), rng = random.new(seed), designs = 0, beds = 0
+  var due_years = Map<Text, Int>()
   for round in 0..10 {
     for _ in 0..rng.below(7) {
       designs += 1
       design_strip(edit spool, edit strips, edit rng, designs)
     }
 
+    for _, strip in strips {
+      if has_dates and rng.below(4) == 0 {
+        change_date(edit spool, edit due_years, edit rng, strip.assembly)
+      }
+    }
+
     minutes = 10 * (1 + rng.below(24))
     spool.run(["VISIT +{5 + minutes}m"])
     reply = spool.send_as(printer("printer-{round}"), "CALL 100x{plate_depth} 0 0 5m pla")
     names = reply.lines()[2..].map(line => "{line.words().list()[2].trim_prefix("part=")}")
-    expect names.sorted() == plain_plan(strips.values(), minutes).sorted()
+    expect names.sorted() == plain_plan(strips.values(), due_years, minutes).sorted()
 
     if not names.is_empty() { beds += 1 }
     for index, name in names {
@@ -188,5 +260,5 @@ fn compare_beds(seed: u64) {
 }
 
 test "each bed has just the pieces that a plain planner would choose" {
-  compare_beds(u64(each(0..200)))
+  compare_beds(u64(each(0..200)), has_dates: each(false, true))
 }

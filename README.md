@@ -80,6 +80,7 @@ range. CANCEL needs the exact second, so give it the time that VISITS shows.
 | `ASSEMBLIES`, `READY` | Every assembly, or those that are ready to build |
 | `PARTS assembly` | Its parts, and their counts |
 | `STUCK` | The waiting parts that no printer can take: `too-big`, `not-loaded`, `no-time` or `no-printer` |
+| `FORECAST` | When each assembly will be ready, if nothing fails |
 | `VISITS`, `PRINTERS`, `BED printer`, `HELP` | The coming visits, the printers, a printer's latest bed, the commands |
 
 A printer sends `CALL WIDTHxDEPTH margin gap warm-up material`, with its plate's size, the margin at
@@ -100,6 +101,23 @@ Assemblies that are due at the same moment form a group, and the undated ones fo
 serves the earliest group first, with whole assemblies and then single copies, and the next gets
 what's left. Two requests with `+2h` may fall in different seconds, so write the time out to put
 assemblies in one group. A date stays until it's cleared, or its assembly has no parts left.
+
+### Forecasts
+
+FORECAST has a line for each assembly, by date with the undated last, and then by name:
+
+    forecast drive expected=2027-01-08T21:00:00-05:00 left=0 due=2027-01-08T22:00:00-05:00 on-time=yes
+    forecast hook expected=none left=1
+
+`expected` is `now` if it's ready already, or the visit at which it becomes ready, or `none`. `left`
+counts its copies that still aren't good after the last visit. It's on time if it's ready already,
+or is expected no later than its date.
+
+**A forecast supposes no failures,** so leave some time to spare. It also supposes that:
+- The printers are those that have called in and can still log in, each as it last reported.
+- Each free printer calls now, in order of name.
+- At each visit, every finished bed of theirs is unloaded, with its unacknowledged pieces all good.
+  One second later, each free printer calls again.
 
 ## How sure it is
 

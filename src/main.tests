@@ -52,6 +52,15 @@ test "a submitted part survives a power failure" {
   })
 }
 
+fn lose_power_and_log_in() {
+  power_loss()
+  start([])
+  for name in ["ann", "bo", "prusa"] {
+    close(name)
+    log_in(name)
+  }
+}
+
 // Returns all that the server will say about its data.
 fn listings() -> List<Text> {
   ["ASSEMBLIES", "PARTS arm", "PARTS lift", "VISITS", "PRINTERS", "BED prusa"].map(
@@ -85,19 +94,41 @@ test "every kind of change survives a power failure just after its reply" {
       confirmed = listings()
       expect confirmed != earlier
 
-      power_loss()
-      start([])
-      for each_name in ["ann", "bo", "prusa"] {
-        close(each_name)
-        log_in(each_name)
-      }
-
+      lose_power_and_log_in()
       expect listings() == confirmed
     }
 
     // The numbers of beds and designs went on from where they were.
     expect send("bo", "BED prusa").starts_with("OK 5\nbed 2 ")
     expect send("bo", "SUBMIT arm/claw 40x30 pla 1h 3").contains(" design=4 ")
+  })
+}
+
+test "a forecast changes nothing, and a ready assembly keeps its date through a restart" {
+  with_server(() => {
+    submission = "SUBMIT badge/tag 20x20 pla 30m 1"
+    visit: Text = send("ann", "VISIT +3h").words().list()[3]
+    expect send("prusa", "CALL 220x220 5 3 10m pla").contains("idle")
+    for request in [submission, "DUE badge {visit}"] {
+      expect send("ann", request).starts_with("OK")
+    }
+
+    before = listings()
+    expect send("ann", "FORECAST")
+      == "OK 1\nforecast badge expected={visit} left=0 due={visit} on-time=yes"
+    expect listings() == before
+    expect send("prusa", "CALL 220x220 5 3 10m pla").starts_with("OK 2\nbed 1 ")
+    expect send("ann", "GOOD 1 rest").starts_with("OK")
+
+    lose_power_and_log_in()
+    expect send("ann", "READY").ends_with("due={visit}")
+    expect send("ann", "FORECAST")
+      == "OK 1\nforecast badge expected=now left=0 due={visit} on-time=yes"
+    for request in ["REMOVE badge/tag", submission] {
+      expect send("ann", request).starts_with("OK")
+    }
+
+    expect send("ann", "ASSEMBLIES").ends_with("waiting=1")
   })
 }
 

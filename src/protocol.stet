@@ -14,6 +14,7 @@ pub type Query =
   | ready
   | parts(assembly: Name)
   | stuck
+  | forecast
   | visits
   | printers
   | bed(printer: Name)
@@ -44,6 +45,7 @@ pub table Verb | arguments: Str {
   assemblies   | ""
   ready        | ""
   stuck        | ""
+  forecast     | ""
   visit        | "when"
   cancel       | "when"
   visits       | ""
@@ -78,6 +80,7 @@ pub fn parse(line: Str) -> Request {
     (:assemblies, []) => :query(:assemblies)
     (:ready, []) => :query(:ready)
     (:stuck, []) => :query(:stuck)
+    (:forecast, []) => :query(:forecast)
     (:visit, [when]) => :command(:visit(parse_when(when)))
     (:cancel, [when]) => :command(:cancel(parse_when(when)))
     (:visits, []) => :query(:visits)

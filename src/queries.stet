@@ -1,5 +1,6 @@
 // Answers the requests that only read.
 import ./context { Context }
+import ./forecast { forecasts }
 import ./obstacles
 import ./protocol { Query, Verb }
 import ./replies
@@ -21,6 +22,8 @@ pub fn run(state: State, context: Context, query: Query) -> List<Text> {
     :parts(name) =>
       state.assembly(name).members.map(member => replies.part_line(member.name, member.part))
     :stuck => stuck_lines(state, context)
+    :forecast => forecasts(state, context.printer_names, context.now)
+      .map(each => replies.forecast_line(each, context.zone))
     :printers => state.printers().map(printer => replies.printer_line(printer))
     :bed(printer) => replies.bed_lines(state, printer, state.bed_of(printer), context.zone)
     :visits => state.visits_after(context.now).map(visit => replies.visit_line(visit, context.zone))
@@ -28,9 +31,8 @@ pub fn run(state: State, context: Context, query: Query) -> List<Text> {
 }
 
 fn stuck_lines(state: State, context: Context) -> List<Text> {
-  visits = state.visits_after(context.now).map(visit => visit.at)
-  printers = state.printers()
-    .filter(printer => context.printer_names.has(printer.name))
+  visits = state.visit_times_after(context.now)
+  printers = state.printers_among(context.printer_names)
     .map(printer => obstacles.capacity(printer, context.now, visits))
 
   var lines = List<Text>()

@@ -22,7 +22,9 @@ test "parts are listed by assembly, even if one assembly's name begins with anot
 
 test "HELP gives each command's form" {
   var spool = spool_after([])
-  expect spool.send("help").lines().has("PARTS assembly")
+  expect spool.send("help")
+    .lines()
+    .has(each("PARTS assembly", "DUE assembly when|none", "FORECAST"))
 }
 
 test "printers are listed as they last called in, with any bed that's still on them" {

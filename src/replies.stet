@@ -2,6 +2,7 @@
 import zone { Zone }
 import ./assemblies { Assembly }
 import ./beds { Bed, Piece, Setup }
+import ./forecast { Forecast }
 import ./geometry { Footprint }
 import ./parts { Name, Part, PartName }
 import ./state { Assignment, Printer, State, Visit }
@@ -27,6 +28,18 @@ pub fn assembly_line(assembly: Assembly, local: Zone) -> Text {
     + " ordered={all.sum(part => part.ordered)} good={all.sum(part => part.good)}"
     + " printing={all.sum(part => part.printing)} waiting={all.sum(part => part.waiting)}"
     + if assembly.due is some(due) { " due={times.text(due, local)}" } else { "" }
+}
+
+pub fn forecast_line(outlook: Forecast, local: Zone) -> Text {
+  expected: Text = match outlook.expected {
+    :already => "now"
+    :at(visit) => times.text(visit, local)
+    :beyond_visits => "none"
+  }
+
+  line = "forecast {outlook.assembly} expected={expected} left={outlook.left}"
+  due = outlook.due else return line
+  "{line} due={times.text(due, local)} on-time={yes_or_no(outlook.expected.meets(due))}"
 }
 
 pub fn visit_line(visit: Visit, local: Zone) -> Text {

@@ -224,6 +224,13 @@ pub fn State.visits_after(self, now: Moment) -> List<Visit> {
   @visits.all().after(now).keys().map(((at, student)) => Visit { at, student })
 }
 
+// Returns them earliest first, with visits at the same moment as one.
+pub fn State.visit_times_after(self, now: Moment) -> List<Moment> {
+  var times = @visits_after(now).map(visit => visit.at)
+  times.dedup()
+  times
+}
+
 fn State.next_visit(self, now: Moment) -> Moment? {
   claim if result is some(next) {
     next > now and any key: (Moment, Name) { @visits.row(key) is not none and key.0 == next }
@@ -370,9 +377,13 @@ spec fn have_started(before: PartTable, after: PartTable, pieces: [Piece]) -> Bo
 // `bed` is the one that it's printing, or that's waiting to be unloaded.
 pub data Printer { name: Name, setup: Setup, bed: Bed? }
 
-// Returns those that have ever called in.
+// Returns those that have ever called in, in order of their names.
 pub fn State.printers(self) -> List<Printer> {
   @setups.all().to_list().map(((name, setup)) => Printer { name, setup, bed: @occupying_bed(name) })
+}
+
+pub fn State.printers_among(self, names: [Text]) -> List<Printer> {
+  @printers().filter(printer => names.has(printer.name))
 }
 
 fn State.occupying_bed(self, printer: Name) -> Bed? {

@@ -417,6 +417,69 @@ fn Model.would_get(self, spool: Spool, machine: Machine, part: Str) -> Bool {
   false
 }
 
+// ## Forecasts
+
+// Asks for a forecast, and then has the club do just what it supposes. The model keeps its own
+// counts meanwhile, and they say when each assembly became ready.
+fn Model.follow_forecast(edit self, edit spool: Spool) {
+  lines = spool.list("FORECAST")
+  names = assemblies.filter(name => not @parts_of(name).is_empty())
+  machines = @loaded.keys().filter(machine => spool.printer_names.has(machine.name))
+  asked = spool.now
+
+  var ready_at = Map<Text, Moment>()
+  for at in [asked] + Set.of(@visits_after(asked)).keys() {
+    if at != asked {
+      spool.now = at
+      for machine in machines { @unload_if_finished(edit spool, machine) }
+      spool.now += 1s
+    }
+
+    for name in names {
+      if @left_in(name) == 0 and not ready_at.has(name) { ready_at[name] = at }
+    }
+
+    for machine in machines.sorted_by(machine => machine.name) {
+      @call(edit spool, machine, @loaded[machine])
+    }
+
+    @check_counts(edit spool)
+  }
+
+  dated = @dues.keys().sorted_by(name => (@dues[name], name))
+  expect lines.map(line => subject(line)) == dated + names.filter(name => not dated.has(name))
+  for line in lines { @check_forecast(line, asked, ready_at.get(subject(line))) }
+}
+
+fn Model.unload_if_finished(edit self, edit spool: Spool, machine: Machine) {
+  load = @loads.get(machine) else return
+  if load.finish > spool.now { return }
+  spool.run(["GOOD {load.bed} rest"])
+  for number in 1..=load.pieces.size { @settle(machine, number, "good") }
+}
+
+fn Model.left_in(self, assembly: Str) -> Int {
+  @parts_of(assembly).sum(part => @waiting(part) + @printing(part))
+}
+
+fn Model.check_forecast(self, line: Str, asked: Moment, ready_at: Moment?) {
+  expected = field(line, "expected")
+  match ready_at {
+    none => expect expected == "none"
+    some(at) if at == asked => expect expected == "now"
+    some(at) => expect time.parse(expected) == at
+  }
+
+  expect number(field(line, "left")) == @left_in(subject(line))
+  expect line.words().count() == if @dues.has(subject(line)) { 6 } else { 4 }
+  due = @dues.get(subject(line)) else return
+  is_on_time = ready_at is some(at) and at <= max(due, asked)
+  expect time.parse(field(line, "due")) == due
+  expect field(line, "on-time") == if is_on_time { "yes" } else { "no" }
+}
+
+// ## Seasons
+
 fn play_season(seed: u64) {
   var spool = Spool {}, model = Model { rng: random.new(seed) }
   for _ in 0..165 {
@@ -441,6 +504,10 @@ fn play_season(seed: u64) {
     model.check_counts(edit spool)
     model.check_dates(edit spool)
   }
+
+  for _ in 0..model.rng.below(6) { model.visit(edit spool) }
+  spool.printer_names.retain(_ => model.rng.below(4) > 0)
+  model.follow_forecast(edit spool)
 }
 
 // Even a quick `stet test` plays all of these. `--for` keeps trying new ones in the test below.

@@ -119,6 +119,10 @@ or is expected no later than its date.
 - At each visit, every finished bed of theirs is unloaded, with its unacknowledged pieces all good.
   One second later, each free printer calls again.
 
+Other requests go on while a forecast is worked out. It's never refused with up to 500 parts, 2,000
+copies that aren't yet good, 200 coming visits and three printers. Beyond that, one that isn't done
+in four seconds gets `ERR large`.
+
 ## How sure it is
 
 **Proved.** The proofs are about the spool's operations, and end at the data that's saved or handed

@@ -65,3 +65,13 @@ fn unload_finished_beds(edit future: State, printer_names: [Text], visit: Moment
 fn copies_left(assembly: Assembly) -> Int {
   assembly.members.sum(member => member.part.ordered - member.part.good)
 }
+
+// How long to work on a forecast before refusing it. One that's no larger than a club's season is
+// never refused, however busy the machine is.
+pub fn time_limit(state: State, printer_names: [Text], now: Moment) -> Duration {
+  is_within_a_season = state.part_count() <= 500
+    and state.assemblies().sum(assembly => copies_left(assembly)) <= 2_000
+    and state.visit_times_after(now).size <= 200
+    and state.printers_among(printer_names).size <= 3
+  if is_within_a_season { forever } else { 4s }
+}

@@ -142,3 +142,25 @@ test "an empty spool has an empty forecast" {
   var spool = spool_after(["VISIT +1h"])
   expect spool.send("FORECAST") == "OK 0"
 }
+
+test "only a forecast that's larger than a season has a time limit" {
+  var spool = spool_after([])
+  spool.printer_names.push("bambu")
+  for name in ["prusa", "ender", "voron", "sold"] { _ = spool.call(name) }
+  for i in 0..500 { spool.run(["SUBMIT {i}/pin 5x5 pla 5m 4"]) }
+  for hours in 1..=200 {
+    for name in ["ann", "bo"] {
+      expect spool.send_as(student(name), "VISIT +{hours}h").starts_with("OK")
+    }
+  }
+
+  expect time_limit(spool.state, spool.printer_names, spool.now) == forever
+  match each(0..4) {
+    0 => spool.run(["ORDER 0/pin 3", "SUBMIT 0/cap 5x5 pla 5m 1"])
+    1 => spool.run(["ORDER 0/pin 5"])
+    2 => spool.run(["VISIT +201h"])
+    else => _ = spool.call("bambu")
+  }
+
+  expect time_limit(spool.state, spool.printer_names, spool.now) == 4s
+}

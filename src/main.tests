@@ -328,6 +328,24 @@ test "a revision that races a verdict and a call leaves no old copy counted" {
   })
 }
 
+test "a forecast that races a failure and a call sees each change whole or not at all" {
+  with_server(() => {
+    start_two_claws()
+    (outlook, verdict, _) = simulate(
+      only: [],
+      () => tasks.all(
+        () => send("ann", "FORECAST"),
+        () => send("bo", "FAILED 1 rest"),
+        () => send("prusa", "CALL 220x220 5 3 10m pla"),
+      ),
+    )
+
+    // Whichever comes first, there's time to print both claws before the visit.
+    expect verdict.starts_with("OK")
+    expect outlook.ends_with("left=0") and outlook == send("cy", "FORECAST")
+  })
+}
+
 // Changes are saved in order, so once this one is confirmed, no earlier one is still on its way.
 fn wait_for_earlier_changes(connection: Str) {
   expect send(connection, "VISIT +700h").starts_with("OK")

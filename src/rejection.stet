@@ -11,6 +11,7 @@ pub type Rejection =
   | fewer(good: Int)
   | past(Text)  // This says what the time was for.
   | full
+  | large
 
 pub fn Rejection.reply(self) -> Text {
   match self {
@@ -25,5 +26,7 @@ pub fn Rejection.reply(self) -> Text {
     :fewer(good) => "ERR fewer good copies only come to {good}"
     :past(kind) => "ERR past a {kind} has to be in the future"
     :full => "ERR full the spool has no room for more of those"
+    :large =>
+      "ERR large the forecast takes too long, so retire some assemblies or cancel some visits"
   }
 }

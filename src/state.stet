@@ -102,6 +102,8 @@ pub fn State.remove_part(edit self, name: PartName) {
   if not @has_assembly(name.assembly) { @dues.remove(name.assembly) }
 }
 
+pub fn State.part_count(self) -> Int { @parts.size() }
+
 fn State.part(self, name: PartName) -> Part {
   @parts.get(key_of(name)) else fail Rejection.missing("part")
 }

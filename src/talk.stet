@@ -1,4 +1,5 @@
 // Handles one connection. A change gets its reply only once it's safely on disk.
+import cores
 import error
 import net
 import tasks
@@ -8,6 +9,7 @@ import server/rules
 import ./access { Caller, Roster }
 import ./commands
 import ./context { Context }
+import ./forecast
 import ./protocol
 import ./queries
 import ./rejection { Rejection }
@@ -34,6 +36,7 @@ pub fn handle_connection(edit connection: listener.Connection, roster: Roster, l
       match e {
         Rejection(reason) => reason.reply()
         error.Error(failure) => report_unsaved(failure)
+        listener.EndReason(reason) => fail reason
       }
     }
 
@@ -51,12 +54,23 @@ fn respond(caller: Caller, roster: Roster, local: Zone, line: Str) -> List<Text>
   match protocol.parse(line) {
     :query(query) => {
       context = Context { caller, now: Clock.now(), zone: local, printer_names }
+      if query is :forecast { return compute_forecast(context) }
       queries.run(database.state(), context, query)
     }
     :command(command) => database.change(rules.no_caller(), (state, tx) => {
       commands.run(edit state, Context { caller, now: tx.now, zone: local, printer_names }, command)
     })
   }
+}
+
+// A forecast can take seconds, so it's worked out on another thread while requests go on.
+fn compute_forecast(context: Context) -> List<Text> {
+  state = database.state()
+  time_limit = forecast.time_limit(state, context.printer_names, context.now)
+  lines =
+    tasks.limit_waits(time_limit, () => cores.compute(() => queries.run(state, context, :forecast)))
+  if tasks.is_canceled() { fail listener.EndReason.draining }
+  lines else fail Rejection.large
 }
 
 // Logs why a change failed, and returns the reply.

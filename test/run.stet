@@ -2,6 +2,7 @@
 import exec
 import net
 import settings
+import tasks
 import unix
 
 unique type Client { socket: net.Conn, unread: List<u8> = [] }
@@ -50,6 +51,50 @@ fn check_many_clients(port: net.Port) {
   _ = clients[0].ask("RETIRE arm")
 }
 
+// ## Forecasts
+
+// Has a printer call while a forecast is being worked out, and returns the forecast's status line.
+fn forecast_during_call(edit student: Client, edit printer: Client, call: Str) -> Text {
+  started = Clock.monotonic()
+  student.send("FORECAST")
+  _ = tasks.sleep(50ms)
+  _ = printer.ask(call)
+  call_time = Clock.monotonic() - started
+  status = student.read_line()
+  forecast_time = Clock.monotonic() - started
+
+  Log.line("FORECAST: {status} in {forecast_time}, with a call answered after {call_time}")
+  if forecast_time > 5s { panic("the forecast took too long") }
+  if call_time > 1s { panic("the forecast held up a call") }
+  status
+}
+
+// This is the largest forecast that's never refused. Every printer gets a bed for every visit.
+fn check_season_forecast(port: net.Port) {
+  var student = Client.log_in(port, "student", "ann")
+  var printers = ["prusa", "ender", "voron"].map(name => Client.log_in(port, "printer", name))
+  for edit printer in printers { _ = printer.ask("CALL 220x220 5 3 10m petg") }
+  for i in 1..=200 { _ = student.ask("VISIT +{200 * i}m") }
+  for i in 1..=500 {
+    _ = student.ask("SUBMIT {long_name(i)}/{long_name(i)} 20x20 petg 1h 4")
+    _ = student.ask("DUE {long_name(i)} +{i}h")
+  }
+
+  if forecast_during_call(edit student, edit printers[0], "CALL 220x220 5 3 10m tpu") != "OK 500" {
+    panic("a season's forecast was refused")
+  }
+
+  // The 600 beds have three pieces each.
+  for i in 1..=500 {
+    if not student.read_line().contains(if i <= 450 { " left=0 " } else { " left=4 " }) {
+      panic("just the first 450 assemblies should be printed")
+    }
+  }
+
+  for i in 1..=500 { _ = student.ask("RETIRE {long_name(i)}") }
+  for line in student.ask("VISITS") { _ = student.ask("CANCEL {line.words().list()[1]}") }
+}
+
 // ## The largest spool
 
 const max_parts = 5_000
@@ -95,6 +140,12 @@ fn check_largest_spool(port: net.Port) {
     panic("the first assembly should fit, and only some of the second")
   }
 
+  for i in 250..max_parts { _ = student.ask("DUE {long_name(i)} +{i}m") }
+  if not forecast_during_call(edit student, edit printer, "CALL 850x850 5 1 10m tpu")
+      .starts_with("ERR large") {
+    panic("the largest forecast should be refused")
+  }
+
   student.expect_lines("ASSEMBLIES", max_parts - 249)
   student.expect_lines("READY", 0)
   for name in [long_name(0)] + List.filled_by(max_parts - 250, i => long_name(250 + i)) {
@@ -130,7 +181,10 @@ fn main() {
     error: :inherit,
     settings: [
       exec.EnvVar { name: "STUDENTS", value: "ann:made-up-token-for-ann" },
-      exec.EnvVar { name: "PRINTERS", value: "prusa:made-up-token-for-prusa" },
+      exec.EnvVar {
+        name: "PRINTERS",
+        value: "prusa:made-up-token-for-prusa,ender:made-up-token-for-ender,voron:made-up-token-for-voron",
+      },
     ],
   }
 
@@ -138,6 +192,7 @@ fn main() {
   if Exec.stream(server, :output)?.next() is none { panic("the server didn't start") }
 
   check_many_clients(port)
+  check_season_forecast(port)
   check_largest_spool(port)
 
   // On Windows, :term is a kill.

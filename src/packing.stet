@@ -1,6 +1,10 @@
 // Packs rectangles onto a plate by the "maximal rectangles" method. A layout keeps a list of every
 // largest empty rectangle, and those may overlap. A piece goes in a corner of the one that it fits
 // most snugly, and each one that it touches is replaced by the strips that are left around it.
+//
+// A forecast can try millions of pieces. So the two loops over every space are kept small, in
+// functions of their own, and tests that are hard to predict use `&` and `|`.
+import hint
 import ./geometry { are_apart, Distance, Footprint, has_size, is_within_margins, Plate, Rect }
 
 pub type Layout { pub readonly plate: Plate, pub readonly placed: List<Rect>, spaces: List<Rect> }
@@ -62,7 +66,7 @@ pub fn Layout.place(edit self, size: Footprint, turning: Turning = :snug) -> Rec
   }
 
   rect = try @best_spot(size, turning)
-  @spaces = spaces_around(@spaces, rect, @plate.gap)
+  cut_out(edit @spaces, rect, @plate.gap)
   @placed.push(rect)
   rect
 }
@@ -74,7 +78,7 @@ fn Layout.best_spot(self, size: Footprint, turning: Turning) -> Rect? {
   }
 
   var best: Rect? = none, least_cost = (false, 0, 0)
-  for space in @spaces {
+  for space in without_slivers(@spaces, min(size.width, size.depth)) {
     for way in [size, size.turned()] {
       spare_width = space.right - space.left - way.width
       spare_depth = space.back - space.front - way.depth
@@ -91,33 +95,71 @@ fn Layout.best_spot(self, size: Footprint, turning: Turning) -> Rect? {
   best
 }
 
+// Leaves out the spaces that are narrower than `side`, which on a crowded plate is most of them.
+fn without_slivers(spaces: [Rect], side: Int) -> List<Rect> {
+  hint.no_inline()
+  var kept = short_list()
+  for space in spaces {
+    if min(space.right - space.left, space.back - space.front) >= side { kept.push(space) }
+  }
+
+  kept
+}
+
 spec fn is_too_small(space: Rect, size: Footprint) -> Bool {
   (width, depth) = (space.right - space.left, space.back - space.front)
   (width < size.width or depth < size.depth) and (width < size.depth or depth < size.width)
 }
 
-// Returns the largest empty rectangles that are left once `taken` is filled.
-fn spaces_around(spaces: [Rect], taken: Rect, gap: Distance) -> List<Rect> {
-  claim every left_over in result {
-    are_apart(left_over, taken, gap) and any space in spaces { contains(space, left_over) }
+// Leaves the largest rectangles that are still empty once `taken` is filled.
+fn cut_out(edit spaces: List<Rect>, taken: Rect, gap: Distance) {
+  claim every left_over in spaces {
+    are_apart(left_over, taken, gap) and any space in old spaces { contains(space, left_over) }
   }
 
   claim every spot: Rect {
-    if is_covered(spot, spaces) and are_apart(spot, taken, gap) { is_covered(spot, result) }
+    if is_covered(spot, old spaces) and are_apart(spot, taken, gap) { is_covered(spot, spaces) }
   }
 
-  var untouched = List<Rect>(), strips = List<Rect>()
-  for space in spaces {
+  var neighbors = short_list(), strips = short_list()
+  for space in remove_touched(edit spaces, taken, gap) {
     if is_clear_of(space, taken, gap) {
-      untouched.push(space)
+      neighbors.push(space)
       continue
     }
 
     add_largest(edit strips, strips_around(space, taken, gap))
   }
 
-  strips.retain(strip => not untouched.any(space => contains(space, strip)))
-  untouched + strips
+  // Each strip is just a gap from the piece, so no space that's further away can contain one.
+  strips.retain(strip => not neighbors.any(space => contains(space, strip)))
+  spaces.extend(strips)
+}
+
+// Removes the spaces that aren't clear of `taken`. Returns them, and those that are only just
+// clear.
+fn remove_touched(edit spaces: List<Rect>, taken: Rect, gap: Distance) -> List<Rect> {
+  hint.no_inline()
+  var near = short_list()
+  (left, right) = (taken.left - gap, taken.right + gap)
+  (front, back) = (taken.front - gap, taken.back + gap)
+  spaces.retain(space => {
+    if (space.left > right) | (space.right < left) | (space.front > back) | (space.back < front) {
+      return true
+    }
+
+    near.push(space)
+    is_clear_of(space, taken, gap)
+  })
+
+  near
+}
+
+// An empty list that seldom has to grow.
+fn short_list() -> List<Rect> {
+  var list = List<Rect>()
+  list.reserve(32)
+  list
 }
 
 // Adds the new strips, and keeps only those that aren't inside another.
@@ -156,8 +198,8 @@ fn is_clear_of(space: Rect, taken: Rect, gap: Distance) -> Bool {
 }
 
 fn contains(outer: Rect, inner: Rect) -> Bool {
-  outer.left <= inner.left
-    and inner.right <= outer.right
-    and outer.front <= inner.front
-    and inner.back <= outer.back
+  (outer.left <= inner.left)
+    & (inner.right <= outer.right)
+    & (outer.front <= inner.front)
+    & (inner.back <= outer.back)
 }

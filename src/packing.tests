@@ -1,3 +1,5 @@
+import random
+
 fn footprint(width: geometry.Length, depth: geometry.Length) -> Footprint {
   Footprint { width, depth }
 }
@@ -65,6 +67,59 @@ test "a piece goes on empty plate, and is refused only if it fits nowhere" (
         expect not is_empty_at(plate, before, x, y, footprint(width, depth))
         expect not is_empty_at(plate, before, x, y, footprint(depth, width))
       }
+    }
+  }
+}
+
+// ## Against the plain method, which looks at every space each time
+
+fn plain_best_spot(spaces: [Rect], size: Footprint, turning: Turning) -> Rect? {
+  var best: Rect? = none, least_cost = (false, 0, 0)
+  for space in spaces {
+    for way in [size, size.turned()] {
+      spare_width = space.right - space.left - way.width
+      spare_depth = space.back - space.front - way.depth
+      if spare_width < 0 or spare_depth < 0 { continue }
+
+      cost = (turning.avoids(way), min(spare_width, spare_depth), max(spare_width, spare_depth))
+      if best is none or cost < least_cost {
+        best = Rect { ..space, right: space.left + way.width, back: space.front + way.depth }
+        least_cost = cost
+      }
+    }
+  }
+
+  best
+}
+
+fn plain_spaces_around(spaces: [Rect], taken: Rect, gap: Distance) -> List<Rect> {
+  var untouched = List<Rect>(), strips = List<Rect>()
+  for space in spaces {
+    if is_clear_of(space, taken, gap) {
+      untouched.push(space)
+      continue
+    }
+
+    add_largest(edit strips, strips_around(space, taken, gap))
+  }
+
+  strips.retain(strip => not untouched.any(space => contains(space, strip)))
+  untouched + strips
+}
+
+test "each piece goes just where the plain method puts it" (
+  seed: u64,
+  gap: Spacing,
+  turning: Turning,
+) {
+  var layout = Layout(Plate { size: footprint(150, 120), margin: 2, gap }), rng = random.new(seed)
+  for _ in 0..200 {
+    size = footprint(1 + rng.below(20), 1 + rng.below(20))
+    before = layout.spaces
+    spot = layout.place(size, turning)
+    expect spot == plain_best_spot(before, size, turning)
+    if spot is some(rect) {
+      expect layout.spaces == plain_spaces_around(before, rect, gap)
     }
   }
 }

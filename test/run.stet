@@ -53,46 +53,60 @@ fn check_many_clients(port: net.Port) {
 
 // ## Forecasts
 
-// Has a printer call while a forecast is being worked out, and returns the forecast's status line.
-fn forecast_during_call(edit student: Client, edit printer: Client, call: Str) -> Text {
-  started = Clock.monotonic()
-  student.send("FORECAST")
-  _ = tasks.sleep(50ms)
-  _ = printer.ask(call)
-  call_time = Clock.monotonic() - started
-  status = student.read_line()
-  forecast_time = Clock.monotonic() - started
+// Has three printers report this setup, and plans 200 visits that are this far apart.
+fn begin_season(port: net.Port, edit student: Client, setup: Str, apart: Duration) {
+  for name in ["prusa", "ender", "voron"] {
+    var printer = Client.log_in(port, "printer", name)
+    _ = printer.ask("CALL {setup}")
+  }
 
-  Log.line("FORECAST: {status} in {forecast_time}, with a call answered after {call_time}")
-  if forecast_time > 5s { panic("the forecast took too long") }
-  if call_time > 1s { panic("the forecast held up a call") }
-  status
+  for i in 1..=200 { _ = student.ask("VISIT {Clock.now() + apart * i}") }
+}
+
+fn end_season(edit student: Client) {
+  for line in student.ask("ASSEMBLIES") { _ = student.ask("RETIRE {line.words().list()[1]}") }
+  for line in student.ask("VISITS") { _ = student.ask("CANCEL {line.words().list()[1]}") }
 }
 
 // This is the largest forecast that's never refused. Every printer gets a bed for every visit.
 fn check_season_forecast(port: net.Port) {
   var student = Client.log_in(port, "student", "ann")
-  var printers = ["prusa", "ender", "voron"].map(name => Client.log_in(port, "printer", name))
-  for edit printer in printers { _ = printer.ask("CALL 220x220 5 3 10m petg") }
-  for i in 1..=200 { _ = student.ask("VISIT +{200 * i}m") }
+  begin_season(port, edit student, "220x220 5 3 10m petg", 200m)
   for i in 1..=500 {
     _ = student.ask("SUBMIT {long_name(i)}/{long_name(i)} 20x20 petg 1h 4")
     _ = student.ask("DUE {long_name(i)} +{i}h")
   }
 
-  if forecast_during_call(edit student, edit printers[0], "CALL 220x220 5 3 10m tpu") != "OK 500" {
-    panic("a season's forecast was refused")
-  }
+  started = Clock.monotonic()
+  lines = student.ask_timed("FORECAST")
+  if Clock.monotonic() - started > 5s { panic("a season's forecast took too long") }
 
   // The 600 beds have three pieces each.
   for i in 1..=500 {
-    if not student.read_line().contains(if i <= 450 { " left=0 " } else { " left=4 " }) {
+    if not lines[i - 1].contains(if i <= 450 { " left=0 " } else { " left=4 " }) {
       panic("just the first 450 assemblies should be printed")
     }
   }
 
-  for i in 1..=500 { _ = student.ask("RETIRE {long_name(i)}") }
-  for line in student.ask("VISITS") { _ = student.ask("CANCEL {line.words().list()[1]}") }
+  end_season(edit student)
+}
+
+// This is the slowest season that's known. On each of the 600 beds, three large assemblies nearly
+// fit, and then a piece of a nearer one takes the whole plate.
+fn check_hardest_season(port: net.Port) {
+  var student = Client.log_in(port, "student", "ann")
+  begin_season(port, edit student, "3250x3250 0 1 0m pla", 24h)
+  for i in 0..152 { _ = student.ask("SUBMIT floor/{i} 3250x3250 pla 1m 4") }
+  for i in 0..116 {
+    size = "{100 + i * 37 % 101}x{100 + i * i * 11 % 103}"
+    for name in ["arm", "base", "lift"] { _ = student.ask("SUBMIT {name}/{i} {size} pla 2m 4") }
+  }
+
+  if student.ask_timed("FORECAST").count(line => line.ends_with("left=464")) != 3 {
+    panic("none of the large assemblies should get onto a bed")
+  }
+
+  end_season(edit student)
 }
 
 // ## The largest spool
@@ -128,6 +142,18 @@ fn submit_near_misses(edit student: Client) {
   }
 }
 
+// A printer calls while the forecast is being worked out.
+fn check_refused_forecast(edit student: Client, edit printer: Client) {
+  started = Clock.monotonic()
+  student.send("FORECAST")
+  _ = tasks.sleep(50ms)
+  printer.expect_lines("CALL 850x850 5 1 10m pla", 1)
+  if Clock.monotonic() - started > 1s { panic("the forecast held up a call") }
+
+  if not student.read_line().starts_with("ERR large") { panic("the forecast wasn't refused") }
+  if Clock.monotonic() - started > 5s { panic("the refusal came too late") }
+}
+
 fn check_largest_spool(port: net.Port) {
   var student = Client.log_in(port, "student", "ann")
   var printer = Client.log_in(port, "printer", "prusa")
@@ -141,11 +167,7 @@ fn check_largest_spool(port: net.Port) {
   }
 
   for i in 250..max_parts { _ = student.ask("DUE {long_name(i)} +{i}m") }
-  if not forecast_during_call(edit student, edit printer, "CALL 850x850 5 1 10m tpu")
-      .starts_with("ERR large") {
-    panic("the largest forecast should be refused")
-  }
-
+  check_refused_forecast(edit student, edit printer)
   student.expect_lines("ASSEMBLIES", max_parts - 249)
   student.expect_lines("READY", 0)
   for name in [long_name(0)] + List.filled_by(max_parts - 250, i => long_name(250 + i)) {
@@ -193,6 +215,7 @@ fn main() {
 
   check_many_clients(port)
   check_season_forecast(port)
+  check_hardest_season(port)
   check_largest_spool(port)
 
   // On Windows, :term is a kill.

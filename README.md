@@ -14,7 +14,8 @@ piece good or failed, and only the failed ones are printed again.
 
 STUDENTS and PRINTERS are lists of `name:token`, separated by commas. Give each printer its own name
 and token. Tokens travel unencrypted, so listen only on a network that you trust. Everything is
-saved in the `--data` folder.
+saved in the `--data` folder. Data from before there were due dates opens with none. An older server
+refuses this one's data, so copy the folder first if you may go back.
 
 Connect with any program that sends lines, such as `nc`. Here are Ann and the Prusa, each on their
 own connection:
@@ -139,11 +140,17 @@ tables, and don't rule out a panic, which would discard that change.
   higher than any before. After that it only gains verdicts, and a verdict never changes.
 - A printer is idle only for the reason that it's given. A copy is left waiting only if it's of
   another material, or the bed has no time or no spot left for it, or has 500 pieces.
-- If the packer can fit all of an assembly's waiting copies on the empty bed, the bed gets all the
-  waiting copies of that assembly, or of one with no more print time left. This is proved of the
-  planner, while fewer than 50,000 copies are waiting. An assembly's last waiting copy is fitted if
-  it can be, but it doesn't say which larger arrangements the packer finds, or what else goes on the
-  bed.
+- No copy is left off for the sake of a piece that's due later, or is undated. One that's left
+  waiting already couldn't go on the bed before any such piece was added.
+- If an assembly is in the earliest group, and the packer can fit all of its waiting copies on the
+  empty bed, the bed gets all the waiting copies of that assembly, or of one in that group with no
+  more print time left. This is proved of the planner, while fewer than 50,000 copies are waiting.
+  An assembly's last waiting copy is fitted if it can be, but it doesn't say which larger
+  arrangements the packer finds, or what else goes on the bed.
+
+*Dates*
+- With no dates set, all assemblies are one group.
+- An assembly's date is changed only by a DUE, REMOVE or RETIRE that names that assembly.
 
 *Counts*
 - A part's good, printing and waiting copies add up to the number ordered. Starting from an empty
@@ -169,12 +176,19 @@ tables, and don't rule out a panic, which would discard that change.
 **Only tested**
 - The rest of the order in NOTES.md: ties, the further whole assemblies, and the single copies. Beds
   are compared with a plain planner's, on parts as wide as the plate, where it's clear what fits.
+- That with no dates, beds are as they were before there were any. The plain planner is also run
+  without dates, and the packer is compared with its earlier, slower version.
+- Forecasts. They use the same code as real calls and verdicts, but nothing is proved of their
+  answers. Each random season ends by doing just what its forecast supposes, and checks that every
+  assembly becomes ready when it said.
 - That an assembly whose pieces are all one size is completed if they fit in rows and columns.
-- What SUBMIT, ORDER, SCRAP, REMOVE, RETIRE, VISIT and CANCEL accept and change, beyond the rules
-  above, along with STUCK, reading requests and writing replies. Random seasons of requests are
-  compared with a model that sees only the protocol's text. It checks `no-time` by playing the
+- What SUBMIT, ORDER, SCRAP, REMOVE, RETIRE, DUE, VISIT and CANCEL accept and change, beyond the
+  rules above, along with STUCK, reading requests and writing replies. Random seasons of requests
+  are compared with a model that sees only the protocol's text. It checks `no-time` by playing the
   coming visits.
 - Time zones, logging in, the limits, and that no token is sent back, logged or saved.
 - That confirmed changes survive crashes, power failures and a full disk, and that requests which
   arrive together don't interfere.
-- The largest spool that the limits allow, where the slowest request took about 0.5 s.
+- The largest spool that the limits allow, where the slowest request other than FORECAST took about
+  0.5 s. A forecast of the largest size that's never refused took 0.3 s, or 3 s with parts that were
+  chosen to be slow to pack.

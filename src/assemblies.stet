@@ -16,6 +16,12 @@ pub fn Assembly.is_ready(self) -> Bool {
 // ones have the last.
 pub fn Assembly.rank(self) -> Int { @due?.micros() else Int.max_value() }
 
+// Having no date counts as later than any date.
+pub spec fn is_no_later(due: Moment?, other: Moment?) -> Bool {
+  limit = other else return true
+  due is some(at) and at <= limit
+}
+
 // Returns the assemblies in the order that their first members come in.
 pub fn by_assembly(members: [Member], due_of: fn(Name) -> Moment?) -> List<Assembly> {
   claim every member in members {

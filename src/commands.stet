@@ -2,6 +2,7 @@
 import zone { Zone }
 import ./access { Role }
 import ./context { Context }
+import ./parts { Name }
 import ./protocol { Command }
 import ./rejection { Rejection }
 import ./replies
@@ -45,6 +46,15 @@ pub fn run(edit state: State, context: Context, command: Command) -> List<Text> 
 
   claim if fails and command is :acknowledge(bed, selection, verdict) {
     context.caller.role is :printer or (old state).cannot_take(bed, selection, verdict)
+  }
+
+  // A date is changed only by DUE, or by dropping that assembly's parts.
+  claim every name: Name {
+    state.saved_due(name) == (old state).saved_due(name) or match command {
+      :set_due(assembly, _) | :remove_assembly(assembly) => assembly == name
+      :remove_part(part) => part.assembly == name
+      else => false
+    }
   }
 
   role = role_for(command)

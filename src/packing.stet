@@ -78,7 +78,12 @@ fn Layout.best_spot(self, size: Footprint, turning: Turning) -> Rect? {
   }
 
   var best: Rect? = none, least_cost = (false, 0, 0)
-  for space in without_slivers(@spaces, min(size.width, size.depth)) {
+  candidates = without_slivers(@spaces, min(size.width, size.depth))
+  for done, space in candidates {
+    invariant if best is none {
+      every tried in candidates[..done] { is_too_small(tried, size) }
+    }
+
     for way in [size, size.turned()] {
       spare_width = space.right - space.left - way.width
       spare_depth = space.back - space.front - way.depth
@@ -97,14 +102,19 @@ fn Layout.best_spot(self, size: Footprint, turning: Turning) -> Rect? {
 
 // Leaves out the spaces that are narrower than `side`, which on a crowded plate is most of them.
 fn without_slivers(spaces: [Rect], side: Int) -> List<Rect> {
+  claim every space in result { spaces.has(space) }
+  claim every space in spaces { short_side(space) < side or result.has(space) }
+
   hint.no_inline()
   var kept = short_list()
   for space in spaces {
-    if min(space.right - space.left, space.back - space.front) >= side { kept.push(space) }
+    if short_side(space) >= side { kept.push(space) }
   }
 
   kept
 }
+
+fn short_side(space: Rect) -> Int { min(space.right - space.left, space.back - space.front) }
 
 spec fn is_too_small(space: Rect, size: Footprint) -> Bool {
   (width, depth) = (space.right - space.left, space.back - space.front)
@@ -122,13 +132,27 @@ fn cut_out(edit spaces: List<Rect>, taken: Rect, gap: Distance) {
   }
 
   var neighbors = short_list(), strips = short_list()
-  for space in remove_touched(edit spaces, taken, gap) {
+  near = remove_touched(edit spaces, taken, gap)
+  for done, space in near {
+    invariant every neighbor in neighbors { spaces.has(neighbor) }
+    invariant every spot: Rect {
+      if is_covered(spot, near[..done]) and are_apart(spot, taken, gap) {
+        is_covered(spot, spaces) or is_covered(spot, strips)
+      }
+    }
+
     if is_clear_of(space, taken, gap) {
       neighbors.push(space)
       continue
     }
 
     add_largest(edit strips, strips_around(space, taken, gap))
+  }
+
+  prove every spot: Rect {
+    if is_covered(spot, old spaces) and are_apart(spot, taken, gap) {
+      is_covered(spot, spaces) or is_covered(spot, strips)
+    }
   }
 
   // Each strip is just a gap from the piece, so no space that's further away can contain one.
@@ -139,6 +163,12 @@ fn cut_out(edit spaces: List<Rect>, taken: Rect, gap: Distance) {
 // Removes the spaces that aren't clear of `taken`. Returns them, and those that are only just
 // clear.
 fn remove_touched(edit spaces: List<Rect>, taken: Rect, gap: Distance) -> List<Rect> {
+  claim every space in spaces { (old spaces).has(space) and is_clear_of(space, taken, gap) }
+  claim every space in result { (old spaces).has(space) }
+  claim every space in old spaces {
+    if is_clear_of(space, taken, gap) { spaces.has(space) } else { result.has(space) }
+  }
+
   hint.no_inline()
   var near = short_list()
   (left, right) = (taken.left - gap, taken.right + gap)

@@ -2,7 +2,7 @@
 // choices here can only make a bed more or less useful.
 part planner_lemmas
 
-import ./assemblies { Assembly, Member }
+import ./assemblies { Assembly, is_no_later, Member }
 import ./beds { Draft, Piece }
 import ./packing { Turning }
 
@@ -12,10 +12,70 @@ const max_wasted_copies = 50_000
 
 // Serves the assemblies in groups that share a date, earliest first, and the undated ones last.
 pub fn fill(edit draft: Draft, assemblies: [Assembly]) {
-  for group in earliest_first(assemblies) { add_group(edit draft, group) }
+  claim is_built_on(draft, old draft)
+  claim every piece in added_to(old draft, draft) { is_wanted(piece, assemblies) }
+
+  // A copy is left waiting only if the bed couldn't take it, even before any later piece went on.
+  claim every assembly in assemblies { is_served(assembly, draft) }
+  claim every assembly in assemblies { had_its_turn(assembly, assemblies, old draft, draft) }
+
+  // If an assembly of the first group would fit whole by itself, the bed completes it, or one of
+  // that group that's no further from done.
+  claim if assemblies.sum(assembly => copies_to_go(assembly)) < 50_000 {
+    every assembly in assemblies {
+      if (every other in assemblies { is_no_later(assembly.due, other.due) })
+          and copies_to_go(assembly) > 0
+          and with_all_of(old draft, waiting_parts(assembly)) is not none {
+        completes_one(draft.pieces, group_of(assembly, assemblies), minutes_to_go(assembly))
+      }
+    }
+  }
+
+  groups = earliest_first(assemblies)
+  for done, group in groups {
+    invariant is_built_on(draft, old draft)
+    invariant if done == 0 { identical(draft, old draft) }
+    invariant every piece in added_to(old draft, draft) {
+      any i in 0..done { is_wanted(piece, groups[i]) }
+    }
+
+    invariant every i in 0..done {
+      every assembly in groups[i] { had_its_turn(assembly, assemblies, old draft, draft) }
+    }
+
+    invariant if done > 0 and groups[0].sum(assembly => copies_to_go(assembly)) < 50_000 {
+      every assembly in groups[0] {
+        if copies_to_go(assembly) > 0
+            and with_all_of(old draft, waiting_parts(assembly)) is not none {
+          completes_one(draft.pieces, groups[0], minutes_to_go(assembly))
+        }
+      }
+    }
+
+    add_group(edit draft, group)
+    prove every assembly in group { is_turn_of(assembly, assemblies, old draft, draft) } by {
+      turn_comes(assembly, assemblies, groups, done, old draft, draft)
+    }
+  }
+
+  prove every assembly in assemblies {
+    if every other in assemblies { is_no_later(assembly.due, other.due) } {
+      groups.size > 0
+        and groups[0] == group_of(assembly, assemblies)
+        and groups[0].has(assembly)
+        and groups[0].sum(each => copies_to_go(each)) <= assemblies.sum(each => copies_to_go(each))
+    }
+  } by {
+    earliest_is_first(assembly, assemblies, groups)
+  }
 }
 
 fn earliest_first(assemblies: [Assembly]) -> List<List<Assembly>> {
+  claim are_groups_of(result, assemblies)
+  claim if not assemblies.is_empty() and every assembly in assemblies { assembly.due is none } {
+    result.size == 1 and result[0] == assemblies
+  }
+
   groups = assemblies.group_by(assembly => assembly.rank())
   groups.keys().sorted().map(rank => groups[rank])
 }
@@ -280,6 +340,54 @@ pub spec fn has_its_share(member: Member, draft: Draft) -> Bool {
 
 pub spec fn is_served(assembly: Assembly, draft: Draft) -> Bool {
   every member in assembly.members { has_its_share(member, draft) }
+}
+
+spec fn group_of(assembly: Assembly, assemblies: [Assembly]) -> [Assembly] {
+  assemblies.filter(other => other.due == assembly.due)
+}
+
+// Whether there's one group for each date, in order, and then one for the undated assemblies.
+spec fn are_groups_of(groups: [List<Assembly>], assemblies: [Assembly]) -> Bool {
+  (every assembly in assemblies {
+    any group in groups { group.has(assembly) }
+  })
+    and (every group in groups {
+      not group.is_empty() and every assembly in group { group == group_of(assembly, assemblies) }
+    })
+    and every j in 0..groups.size {
+      every i in 0..j {
+        every earlier in groups[i] {
+          every later in groups[j] { not is_no_later(later.due, earlier.due) }
+        }
+      }
+    }
+}
+
+// Whether the assembly has been served at this stage, and nothing that's due later has been added.
+pub spec fn is_turn_of(
+  assembly: Assembly,
+  assemblies: [Assembly],
+  start: Draft,
+  stage: Draft,
+) -> Bool {
+  is_built_on(stage, start)
+    and is_served(assembly, stage)
+    and every piece in added_to(start, stage) {
+      any other in assemblies {
+        is_wanted_by(piece, other) and is_no_later(other.due, assembly.due)
+      }
+    }
+}
+
+pub spec fn had_its_turn(
+  assembly: Assembly,
+  assemblies: [Assembly],
+  start: Draft,
+  end: Draft,
+) -> Bool {
+  any stage: Draft {
+    is_turn_of(assembly, assemblies, start, stage) and is_built_on(end, stage)
+  }
 }
 
 pub spec fn copies_to_go(assembly: Assembly) -> Int {

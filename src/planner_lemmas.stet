@@ -29,3 +29,35 @@ proof fn stays_completed(
 
   claim completes_one(later.pieces, assemblies, minutes)
 }
+
+proof fn turn_comes(
+  assembly: Assembly,
+  assemblies: [Assembly],
+  groups: [List<Assembly>],
+  at: Size,
+  start: Draft,
+  stage: Draft,
+) {
+  require are_groups_of(groups, assemblies), at < groups.size, groups[at].has(assembly)
+  require is_built_on(stage, start), is_served(assembly, stage)
+  require every piece in added_to(start, stage) {
+    any i in 0..=at { is_wanted(piece, groups[i]) }
+  }
+
+  claim is_turn_of(assembly, assemblies, start, stage)
+
+  prove every i in 0..=at {
+    every other in groups[i] {
+      assemblies.has(other) and is_no_later(other.due, assembly.due)
+    }
+  }
+}
+
+proof fn earliest_is_first(assembly: Assembly, assemblies: [Assembly], groups: [List<Assembly>]) {
+  require are_groups_of(groups, assemblies), assemblies.has(assembly)
+  require every other in assemblies { is_no_later(assembly.due, other.due) }
+  claim groups.size > 0 and groups[0].has(assembly) and groups[0] == group_of(assembly, assemblies)
+  claim groups[0].sum(each => copies_to_go(each)) <= assemblies.sum(each => copies_to_go(each))
+
+  prove assemblies.has(groups[0][0])
+}

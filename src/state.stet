@@ -4,7 +4,7 @@ part balance, bookkeeping
 
 import server/saved_state
 import server/store
-import ./assemblies { Assembly, by_assembly, Member }
+import ./assemblies { Assembly, by_assembly, is_no_later, Member }
 import ./beds { Bed, BedId, Draft, Piece, Selection, Setup }
 import ./parts { Copies, Design, DesignId, Name, Part, PartName, Verdict }
 import ./planner
@@ -119,9 +119,11 @@ fn State.new_design_id(edit self) -> DesignId {
 
 // ## Assemblies
 
-// Whether the assembly holds every part that's saved under its name, as it is now, and no others.
+// Whether the assembly holds every part that's saved under its name, as it is now, and no others,
+// and has its saved date.
 spec fn State.is_whole(self, assembly: Assembly) -> Bool {
   not assembly.members.is_empty()
+    and assembly.due == @saved_due(assembly.name)
     and every member in assembly.members {
       member.name.assembly == assembly.name and @parts.row(key_of(member.name)) == member.part
     }
@@ -149,7 +151,13 @@ pub fn State.assembly(self, name: Name) -> Assembly {
   Assembly { name, members, due: @due_of(name) }
 }
 
-fn State.has_assembly(self, name: Name) -> Bool { @parts.all().under(name).first() is not none }
+fn State.has_assembly(self, name: Name) -> Bool {
+  claim result == any key: PartKey { key.0 == name and @parts.row(key) is not none }
+
+  not @parts.all().under(name).limit(1).keys().is_empty()
+}
+
+pub spec fn State.saved_due(self, name: Name) -> Moment? { @dues.row(name)?.at }
 
 fn State.due_of(self, name: Name) -> Moment? { @dues.get(name)?.at }
 
@@ -286,6 +294,15 @@ pub fn State.call_in(edit self, printer: Name, setup: Setup, now: Moment) -> Ass
     :print(bed) => @has_none_to_add(bed.pieces, setup, now, bed.unload)
   }
 
+  // No copy is left off for the sake of a piece that's due later, or is undated.
+  claim if result is :print(bed) {
+    every key: PartKey {
+      if @parts.row(key) is some(part) and part.waiting > 0 {
+        (old self).is_shut_out(part.design, (old self).saved_due(key.0), bed)
+      }
+    }
+  }
+
   // Nothing is printed on top of a piece that nobody has acknowledged.
   claim if (old @beds).row(printer) is some(bed)
       and bed.pieces.any(piece => piece.verdict is none) {
@@ -297,7 +314,9 @@ pub fn State.call_in(edit self, printer: Name, setup: Setup, now: Moment) -> Ass
   unload = @next_visit(now) else return :no_visit
 
   var draft = Draft(setup, now, unload)
-  planner.fill(edit draft, @assemblies())
+  spec empty = draft
+  candidates = @assemblies()
+  planner.fill(edit draft, candidates)
   prove every key: PartKey {
     if @parts.row(key) is some(part) {
       planner.has_its_share(Member { name: name_of(key), part }, draft)
@@ -305,6 +324,15 @@ pub fn State.call_in(edit self, printer: Name, setup: Setup, now: Moment) -> Ass
   }
 
   bed = draft.to_bed(BedId(@beds_made + 1)) else return :nothing_fits(unload)
+
+  prove every key: PartKey {
+    if @parts.row(key) is some(part)
+        and not planner.has_every_copy(Member { name: name_of(key), part }, bed.pieces) {
+      @is_shut_out(part.design, @saved_due(key.0), bed)
+    }
+  } by {
+    @turns_follow_dates(key, candidates, empty, draft, bed)
+  }
 
   start_copies(edit @parts, bed.pieces)
   @beds_made += 1
@@ -352,6 +380,50 @@ spec fn State.has_none_to_add(
     if @parts.row(key) is some(part) and part.waiting > 0 {
       not beds.could_join(part.design, pieces, setup, start, unload)
     }
+  }
+}
+
+// Whether a copy already couldn't join the bed, while it only had pieces that are due no later.
+spec fn State.is_shut_out(self, design: Design, due: Moment?, bed: Bed) -> Bool {
+  any count in 0..=bed.pieces.size {
+    not beds.could_join(design, bed.pieces[..count], bed.setup, bed.start, bed.unload)
+      and every piece in bed.pieces[..count] { is_no_later(@saved_due(piece.name.assembly), due) }
+  }
+}
+
+// Restates the planner's claim about turns in terms of the saved parts and dates.
+proof fn State.turns_follow_dates(
+  self,
+  key: PartKey,
+  all: [Assembly],
+  empty: Draft,
+  full: Draft,
+  bed: Bed,
+) {
+  require empty.pieces.is_empty(), bed.pieces == full.pieces
+  require bed.setup == full.setup, bed.start == full.start, bed.unload == full.unload
+  require every assembly in all {
+    @is_whole(assembly) and planner.had_its_turn(assembly, all, empty, full)
+  }
+
+  require any assembly in all { assembly.name == key.0 }
+  claim if @parts.row(key) is some(part) {
+    planner.has_every_copy(Member { name: name_of(key), part }, bed.pieces)
+      or @is_shut_out(part.design, @saved_due(key.0), bed)
+  }
+
+  part = @parts.row(key) else return
+  assembly = all.first_where(each => each.name == key.0) else return
+  member = Member { name: name_of(key), part }
+  prove assembly.members.has(member)
+  prove every stage: Draft {
+    if planner.is_turn_of(assembly, all, empty, stage) and planner.is_built_on(full, stage) {
+      planner.has_every_copy(member, bed.pieces) or @is_shut_out(part.design, assembly.due, bed)
+    }
+  } by {
+    prove bed.pieces[..stage.pieces.size] == stage.pieces
+    prove every piece in stage.pieces { is_no_later(@saved_due(piece.name.assembly), assembly.due) }
+    prove planner.has_its_share(member, stage)
   }
 }
 

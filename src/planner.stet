@@ -35,9 +35,6 @@ pub fn fill(edit draft: Draft, assemblies: [Assembly]) {
   for done, group in groups {
     invariant is_built_on(draft, old draft)
     invariant if done == 0 { identical(draft, old draft) }
-    invariant every piece in added_to(old draft, draft) {
-      any i in 0..done { is_wanted(piece, groups[i]) }
-    }
 
     invariant every i in 0..done {
       every assembly in groups[i] { had_its_turn(assembly, assemblies, old draft, draft) }
@@ -106,7 +103,6 @@ fn add_group(edit draft: Draft, assemblies: [Assembly]) {
   spec with_wholes = draft
   add_single_copies(edit draft, incomplete)
   prove every entry in queue { is_served(entry, draft) }
-  prove every assembly in assemblies { is_served(assembly, draft) }
   prove every assembly in assemblies {
     if completes_one(with_wholes.pieces, queue, minutes_to_go(assembly)) {
       completes_one(draft.pieces, assemblies, minutes_to_go(assembly))

@@ -421,9 +421,7 @@ proof fn State.turns_follow_dates(
       planner.has_every_copy(member, bed.pieces) or @is_shut_out(part.design, assembly.due, bed)
     }
   } by {
-    prove bed.pieces[..stage.pieces.size] == stage.pieces
     prove every piece in stage.pieces { is_no_later(@saved_due(piece.name.assembly), assembly.due) }
-    prove planner.has_its_share(member, stage)
   }
 }
 

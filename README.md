@@ -190,5 +190,5 @@ tables, and don't rule out a panic, which would discard that change.
 - That confirmed changes survive crashes, power failures and a full disk, and that requests which
   arrive together don't interfere.
 - The largest spool that the limits allow, where the slowest request other than FORECAST took about
-  0.5 s. A forecast of the largest size that's never refused took 0.3 s, or 3 s with parts that were
-  chosen to be slow to pack.
+  0.5 s. A forecast of the largest size that's never refused took 0.4 s, or up to 4 s with parts
+  that were chosen to be slow to pack.

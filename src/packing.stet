@@ -2,9 +2,8 @@
 // largest empty rectangle, and those may overlap. A piece goes in a corner of the one that it fits
 // most snugly, and each one that it touches is replaced by the strips that are left around it.
 //
-// A forecast can try millions of pieces. So the two loops over every space are kept small, in
-// functions of their own, and tests that are hard to predict use `&` and `|`.
-import hint
+// A forecast can try millions of pieces. So the two loops over every space are kept small, and
+// tests that are hard to predict use `&` and `|`.
 import ./geometry { are_apart, Distance, Footprint, has_size, is_within_margins, Plate, Rect }
 
 pub type Layout { pub readonly plate: Plate, pub readonly placed: List<Rect>, spaces: List<Rect> }
@@ -105,7 +104,6 @@ fn without_slivers(spaces: [Rect], side: Int) -> List<Rect> {
   claim every space in result { spaces.has(space) }
   claim every space in spaces { short_side(space) < side or result.has(space) }
 
-  hint.no_inline()
   var kept = short_list()
   for space in spaces {
     if short_side(space) >= side { kept.push(space) }
@@ -169,7 +167,6 @@ fn remove_touched(edit spaces: List<Rect>, taken: Rect, gap: Distance) -> List<R
     if is_clear_of(space, taken, gap) { spaces.has(space) } else { result.has(space) }
   }
 
-  hint.no_inline()
   var near = short_list()
   (left, right) = (taken.left - gap, taken.right + gap)
   (front, back) = (taken.front - gap, taken.back + gap)

@@ -16,6 +16,8 @@ None.
    later, or is undated.
 9. If the club does just what a forecast supposes, each assembly becomes ready exactly when it said.
 10. With no dates set, all assemblies are one group, so dates play no part in any bed.
+11. A move never costs a part its good copies, and changes no other part.
+12. A move that's refused changes nothing.
 
 ## Other rules
 - Assemblies due at the same moment form a group, and the undated ones form the last. A bed serves
@@ -50,7 +52,10 @@ None.
   mistaken GOOD, use SCRAP. REVISE and SCRAP act again if they're sent again.
 - A piece whose part was revised or removed is marked `superseded=yes`, and still has to be
   acknowledged. Every REVISE supersedes, even if the numbers are the same.
-- ORDER can't go below the copies that are good or printing.
+- A part can be moved while it's printing. Its pieces on every printer's latest bed take the new
+  name, acknowledged or not, and verdicts count for it there. A superseded piece keeps the name
+  that it had. A bed that has been given out isn't planned again for the part's new date.
+ below the copies that are good or printing.
 - An assembly is the parts submitted so far, so submit them all before trusting READY.
 - Assemblies share no parts. A bracket that two of them use is submitted under each, and a spare of
   one doesn't count for the other.

@@ -31,6 +31,10 @@ pub spec fn Piece.is_new_copy_of(self, member: Member) -> Bool {
     and @verdict is none
 }
 
+pub fn Piece.is_of(self, name: PartName, design_id: DesignId) -> Bool {
+  @name == name and @design_id == design_id
+}
+
 pub type Bed {
   pub readonly id: BedId,
   pub readonly setup: Setup,
@@ -102,6 +106,12 @@ pub fn Bed.acknowledge(edit self, index: Size, verdict: Verdict) -> Bool {
 
   @pieces[index].verdict = verdict
   true
+}
+
+pub fn Bed.rename_pieces(edit self, design_id: DesignId, from: PartName, to: PartName) {
+  for edit piece in @pieces {
+    if piece.is_of(from, design_id) { piece.name = to }
+  }
 }
 
 // Pieces are numbered from 1. `rest` is those that haven't been acknowledged.

@@ -6,7 +6,7 @@ pub State is saved_state.Stored {
   fn rules(before: State, after: State, edit tx: saved_state.Tx) {
     beds_were_unloaded = after.beds.all_changes(before.beds, (_, earlier, later) => {
       bed = earlier else return true
-      bed.is_unloaded() or (later is some(now) and only_gained_verdicts(bed, now))
+      bed.is_unloaded() or (later is some(now) and is_same_bed(before, after, bed, now))
     })
 
     kept_beds =
@@ -17,8 +17,11 @@ pub State is saved_state.Stored {
     designs_are_new = after.designs_made >= before.designs_made
       and after.parts.all_changes(before.parts, (_, earlier, later) => {
         part = later else return true
-        is_same =
-          earlier is some(was) and was.design_id == part.design_id and was.design == part.design
+        is_same = match earlier {
+          some(was) => was.design_id == part.design_id and was.design == part.design
+          none => has_left_a_name(before, after, part)
+        }
+
         is_same
           or (before.designs_made < Int(part.design_id) <= after.designs_made and part.good == 0)
       })
@@ -39,11 +42,11 @@ pub State is saved_state.Stored {
         bed = later else return true
         is_new = before.beds_made < Int(bed.id) <= after.beds_made
           and bed.pieces.all(piece => piece.verdict is none)
-        is_new or (earlier is some(was) and only_gained_verdicts(was, bed))
+        is_new or (earlier is some(was) and is_same_bed(before, after, was, bed))
       })
 
     kept_verdicts =
-      tx.keeps_rule("a bed only gains verdicts, or has a new number and none", verdicts_are_final)
+      tx.keeps_rule("a bed only gains verdicts or follows a move, or is new", verdicts_are_final)
     proved require kept_verdicts
 
     // The tests that break a rule on purpose skip its proof.
@@ -75,14 +78,40 @@ pub spec fn State.has_good_copies_of(self, other: State) -> Bool {
   }
 }
 
+// Whether this very part, with these counts, was under a name that the change has freed.
+fn has_left_a_name(before: State, after: State, part: Part) -> Bool {
+  not after.parts.all_changes(
+    before.parts,
+    (_, earlier, later) => earlier != part or later is not none,
+  )
+}
+
+fn is_same_bed(before: State, after: State, earlier: Bed, later: Bed) -> Bool {
+  only_gained_verdicts(earlier, later) or only_followed_parts(before, after, earlier, later)
+}
+
 fn only_gained_verdicts(earlier: Bed, later: Bed) -> Bool {
+  differ_only_in_pieces(earlier, later) and every index, piece in earlier.pieces {
+    now = later.pieces[index]
+    now == piece or Piece { ..now, verdict: none } == piece
+  }
+}
+
+// Whether any piece that changed only went from its part's old name to its part's new one.
+fn only_followed_parts(before: State, after: State, earlier: Bed, later: Bed) -> Bool {
+  differ_only_in_pieces(earlier, later) and every index, piece in earlier.pieces {
+    now = later.pieces[index]
+    now == piece
+      or (Piece { ..now, name: piece.name } == piece
+        and not before.is_superseded(piece)
+        and not after.is_superseded(now))
+  }
+}
+
+fn differ_only_in_pieces(earlier: Bed, later: Bed) -> Bool {
   (later.id, later.setup, later.start, later.unload)
       == (earlier.id, earlier.setup, earlier.start, earlier.unload)
     and later.pieces.size == earlier.pieces.size
-    and every index, piece in earlier.pieces {
-      now = later.pieces[index]
-      now == piece or Piece { ..now, verdict: none } == piece
-    }
 }
 
 fn printing_matches_beds(before: State, after: State) -> Bool {
@@ -114,6 +143,10 @@ fn good_follows_pieces(before: State, after: State) -> Bool {
   may_scrap = after.beds.all_changes(before.beds, (_, _, _) => false)
   after.parts.all_changes(before.parts, (_, earlier, later) => {
     part = later else return true
+    if earlier is none and has_left_a_name(before, after, part) {
+      return not gained.has(part.design_id)
+    }
+
     kept = if earlier is some(was) and was.design_id == part.design_id { was.good } else { 0 }
     part.good == kept + (gained.get(part.design_id) else 0) or (may_scrap and part.good < kept)
   })

@@ -17,6 +17,7 @@ pub const max_visits = 2_000
 type PartKey = (Name, Name)
 
 type PartTable = store.Table<PartKey, Part>
+type BedTable = store.Table<Name, Bed>
 
 fn key_of(name: PartName) -> PartKey { (name.assembly, name.part) }
 fn name_of(key: PartKey) -> PartName { PartName { assembly: key.0, part: key.1 } }
@@ -100,6 +101,27 @@ pub fn State.remove_part(edit self, name: PartName) {
   if not @parts.has(key_of(name)) { fail Rejection.missing("part") }
   @parts.remove(key_of(name))
   if not @has_assembly(name.assembly) { @dues.remove(name.assembly) }
+}
+
+// Its current design's pieces take the new name too, so that their verdicts still reach it.
+pub fn State.move_part(edit self, from: PartName, to: PartName) -> Part {
+  part = @part(from)
+  if @parts.has(key_of(to)) { fail Rejection.exists }
+
+  // In this order, an assembly keeps its date when its only part is renamed. The table's limit
+  // applies only at the end of a change.
+  @parts.insert(key_of(to), part)
+  @remove_part(from)
+  rename_pieces(edit @beds, part.design_id, from, to)
+  part
+}
+
+fn rename_pieces(edit latest: BedTable, id: DesignId, from: PartName, to: PartName) {
+  for (printer, bed) in latest.all().to_list() {
+    if bed.pieces.any(piece => piece.is_of(from, id)) {
+      _ = latest.update(printer, saved => saved.rename_pieces(id, from, to))
+    }
+  }
 }
 
 pub fn State.part_count(self) -> Int { @parts.size() }

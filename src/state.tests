@@ -2,12 +2,13 @@
 import ./helpers { Spool, spool_after }
 
 const claw: PartKey = ("arm", "claw")
+const hook: PartKey = ("lift", "hook")
 
 const bed_stays = "a bed stays until all of its pieces are acknowledged"
 const designs_are_new = "a new design has a new number and no good copies"
 const printing_matches = "the printing copies are those on the beds"
 const good_follows = "good copies follow the good pieces of that design"
-const verdicts_are_final = "a bed only gains verdicts, or has a new number and none"
+const verdicts_are_final = "a bed only gains verdicts or follows a move, or is new"
 
 // Puts two of three claws on the Prusa's bed, and then sends the requests.
 fn claws_after(requests: [Str]) -> Spool {
@@ -77,4 +78,32 @@ test "a design can't change and keep its number" {
     for _ in 0..part.printing { changed.start_copy() }
     state.parts.put(claw, changed)
   }) == designs_are_new
+}
+
+fn State.move_claw(edit self) {
+  _ = @move_part(name_of(claw), name_of(hook)) catch _ { panic("the name is free") }
+}
+
+test "a part can change its name, but can't be copied or change its counts on the way" {
+  expect broken_rule(["GOOD 1 1"], state => state.move_claw()) is none
+  expect broken_rule(["GOOD 1 rest"], state => {
+    state.parts.put(hook, state.parts.get(claw) else panic("it was submitted"))
+  }) == designs_are_new
+
+  expect broken_rule(["GOOD 1 1"], state => {
+    state.move_claw()
+    _ = state.parts.update(hook, part => part.scrap(1)) catch _ { panic("one is good") }
+  }) == designs_are_new
+}
+
+test "a piece can't change its name without its part" {
+  (request, rule) = each(
+    ("GOOD 1 1", bed_stays),
+    ("GOOD 1 rest", verdicts_are_final),
+    ("REVISE arm/claw 40x30 pla 1h", bed_stays),
+    ("SUBMIT lift/hook 40x30 pla 1h 3", bed_stays),
+  )
+  expect broken_rule([request], state => {
+    rename_pieces(edit state.beds, DesignId(1), name_of(claw), name_of(hook))
+  }) == rule
 }

@@ -71,6 +71,7 @@ range. CANCEL needs the exact second, so give it the time that VISITS shows.
 | `REVISE assembly/part WIDTHxDEPTH material time` | Supersede its design, and print every copy again |
 | `ORDER assembly/part copies` | Change the number ordered |
 | `SCRAP assembly/part copies` | Print good copies again, after they're broken or lost |
+| `MOVE assembly/part assembly/part` | Give a part the second name, which has to be free. It keeps its design, its design's number and its counts |
 | `REMOVE assembly/part`, `RETIRE assembly` | Drop a part, or a whole assembly |
 | `DUE assembly when`, `DUE assembly none` | Set or clear the date that it's needed by. Its line then ends with `due=TIME` |
 | `VISIT when`, `CANCEL when` | Say that they'll be there to unload, or take that back |
@@ -102,6 +103,9 @@ Assemblies that are due at the same moment form a group, and the undated ones fo
 serves the earliest group first, with whole assemblies and then single copies, and the next gets
 what's left. Two requests with `+2h` may fall in different seconds, so write the time out to put
 assemblies in one group. A date stays until it's cleared, or its assembly has no parts left.
+
+A part that's moved is served by the date of the assembly that it joins, and a new assembly has
+none. Renaming a part within its assembly leaves the date alone.
 
 ### Forecasts
 
@@ -150,7 +154,8 @@ tables, and don't rule out a panic, which would discard that change.
 
 *Dates*
 - With no dates set, all assemblies are one group.
-- An assembly's date is changed only by a DUE, REMOVE or RETIRE that names that assembly.
+- An assembly's date is changed only by a DUE, REMOVE or RETIRE that names that assembly, or a MOVE
+  of one of its parts.
 
 *Counts*
 - A part's good, printing and waiting copies add up to the number ordered. Starting from an empty

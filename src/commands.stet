@@ -12,7 +12,7 @@ import ./times { When }
 fn role_for(command: Command) -> Role {
   match command {
     :submit(..) | :revise(..) | :reorder(..) | :scrap(..) => :student
-    :remove_part(_) | :remove_assembly(_) | :set_due(..) => :student
+    :move_part(..) | :remove_part(_) | :remove_assembly(_) | :set_due(..) => :student
     :visit(_) | :cancel(_) | :acknowledge(..) => :student
     :call(_) => :printer
   }
@@ -48,11 +48,11 @@ pub fn run(edit state: State, context: Context, command: Command) -> List<Text> 
     context.caller.role is :printer or (old state).cannot_take(bed, selection, verdict)
   }
 
-  // A date is changed only by DUE, or by dropping that assembly's parts.
+  // A date is changed only by DUE, or by dropping or moving that assembly's parts.
   claim every name: Name {
     state.saved_due(name) == (old state).saved_due(name) or match command {
       :set_due(assembly, _) | :remove_assembly(assembly) => assembly == name
-      :remove_part(part) => part.assembly == name
+      :remove_part(part) | :move_part(part, _) => part.assembly == name
       else => false
     }
   }
@@ -65,6 +65,7 @@ pub fn run(edit state: State, context: Context, command: Command) -> List<Text> 
     :revise(name, design) => [replies.part_line(name, state.revise(name, design))]
     :reorder(name, copies) => [replies.part_line(name, state.reorder(name, copies))]
     :scrap(name, copies) => [replies.part_line(name, state.scrap(name, copies))]
+    :move_part(from, to) => [replies.part_line(to, state.move_part(from, to))]
     :remove_part(name) => {
       state.remove_part(name)
       []

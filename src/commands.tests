@@ -321,6 +321,7 @@ test "a request with any one word replaced gets a well-formed reply" (word: Text
   (caller, request) = each(
     (student("ann"), "SUBMIT arm/pin 5x5 pla 1h5m 2"),
     (student("ann"), "ORDER arm/claw 3"),
+    (student("ann"), "MOVE arm/claw lift/hook"),
     (student("ann"), "VISIT 2027-01-09T08:00"),
     (student("ann"), "DUE arm 2027-01-09T08:00"),
     (student("ann"), "FAILED 1 2"),

@@ -25,6 +25,7 @@ pub type Command =
   | revise(name: PartName, design: Design)
   | reorder(name: PartName, copies: Copies)
   | scrap(name: PartName, copies: Copies)
+  | move_part(from: PartName, to: PartName)
   | remove_part(name: PartName)
   | remove_assembly(name: Name)
   | set_due(assembly: Name, when: When?)
@@ -38,6 +39,7 @@ pub table Verb | arguments: Str {
   revise       | "assembly/part WIDTHxDEPTH material time"
   order        | "assembly/part copies"
   scrap        | "assembly/part copies"
+  move         | "assembly/part assembly/part"
   remove       | "assembly/part"
   retire       | "assembly"
   due          | "assembly when|none"
@@ -72,6 +74,7 @@ pub fn parse(line: Str) -> Request {
       :command(:revise(parse_part_name(name), parse_design(size, material, time)))
     (:order, [name, copies]) => :command(:reorder(parse_part_name(name), parse_copies(copies)))
     (:scrap, [name, copies]) => :command(:scrap(parse_part_name(name), parse_copies(copies)))
+    (:move, [from, to]) => :command(:move_part(parse_part_name(from), parse_part_name(to)))
     (:remove, [name]) => :command(:remove_part(parse_part_name(name)))
     (:retire, [assembly]) => :command(:remove_assembly(parse_name(assembly)))
     (:due, [assembly, "none"]) => :command(:set_due(parse_name(assembly), none))

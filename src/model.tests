@@ -72,6 +72,8 @@ fn Load.is_occupied(self) -> Bool { @pieces.any(piece => piece.state == "printin
 
 fn Model.pick<T: Copy>(edit self, choices: [T]) -> T { choices[@rng.below(choices.size)] }
 
+fn Model.pick_part(edit self) -> Text { "{@pick(assemblies)}/{@pick(["a", "b"])}" }
+
 fn Model.order(self, part: Str) -> Order { @orders.get(part) else panic("{part} wasn't ordered") }
 
 fn Model.due(self, part: Str) -> Moment? { @dues.get(assembly_of(part)) }
@@ -146,6 +148,29 @@ fn Model.drop(edit self, edit spool: Spool, part: Str) {
   expect reply.starts_with(if dropped.is_empty() { "ERR missing" } else { "OK" })
   for other in dropped { @orders.swap_remove(other) }
   if @parts_of(assembly_of(part)).is_empty() { @dues.swap_remove(assembly_of(part)) }
+}
+
+fn Model.move(edit self, edit spool: Spool, part: Str) {
+  new_name = @pick_part()
+  reply = spool.send("MOVE {part} {new_name}")
+  if not @orders.has(part) {
+    expect reply.starts_with("ERR missing")
+  } else if @orders.has(new_name) {
+    expect reply.starts_with("ERR exists")
+  } else {
+    order = @order(part)
+    expect reply.starts_with("OK 1\npart {new_name} design={order.design} ")
+    @orders.swap_remove(part)
+    @orders[new_name] = order
+    if @parts_of(assembly_of(part)).is_empty() { @dues.swap_remove(assembly_of(part)) }
+    for _, edit load in @loads {
+      for edit piece in load.pieces {
+        if piece.design == order.design { piece.part = new_name }
+      }
+    }
+  }
+
+  for machine in @loads.keys() { @check_bed(edit spool, machine) }
 }
 
 // Sets or clears a date. There are few to choose from, so that ties are common.
@@ -482,9 +507,9 @@ fn Model.check_forecast(self, line: Str, asked: Moment, ready_at: Moment?) {
 
 fn play_season(seed: u64) {
   var spool = Spool {}, model = Model { rng: random.new(seed) }
-  for _ in 0..165 {
-    part = "{model.pick(assemblies)}/{model.pick(["a", "b"])}"
-    match model.rng.below(35) {
+  for _ in 0..190 {
+    part = model.pick_part()
+    match model.rng.below(40) {
       0..=4 => model.design(edit spool, part)
       5..=7 => model.change_order(edit spool, part)
       8 => model.drop(edit spool, part)
@@ -498,6 +523,7 @@ fn play_season(seed: u64) {
         model.check_stuck_with_fewer_printers(spool)
       }
       25..=27 => model.date(edit spool, assembly_of(part))
+      28..=32 => model.move(edit spool, part)
       else => model.acknowledge(edit spool)
     }
 

@@ -80,6 +80,8 @@ test "every kind of change survives a power failure just after its reply" {
       ("ann", "DUE lift +6h"),
       ("ann", "DUE arm none"),
       ("ann", "GOOD 1 1 2"),
+      ("ann", "MOVE arm/claw lift/hook"),
+      ("ann", "MOVE lift/hook arm/claw"),
       ("ann", "SCRAP arm/claw 1"),
       ("ann", "ORDER arm/claw 4"),
       ("ann", "REVISE arm/claw 41x30 pla 1h"),
@@ -129,6 +131,31 @@ test "a forecast changes nothing, and a ready assembly keeps its date through a 
     }
 
     expect send("ann", "ASSEMBLIES").ends_with("waiting=1")
+  })
+}
+
+test "a moved part keeps its good copies through a restart" {
+  with_server(() => {
+    for (name, request) in [
+      ("prusa", "CALL 220x220 5 3 10m pla"),
+      ("ann", "SUBMIT drive/gear 20x20 pla 1h 4"),
+      ("ann", "SUBMIT drvie/hub 20x20 pla 30m 1"),
+      ("ann", "SUBMIT hook/tip 20x20 pla 1h 1"),
+      ("ann", "VISIT +3h"),
+      ("ann", "VISIT +6h"),
+      ("ann", "VISIT +9h"),
+      ("prusa", "CALL 220x220 5 3 10m pla"),
+      ("ann", "GOOD 1 rest"),
+      ("ann", "MOVE drvie/hub drive/hub"),
+    ] {
+      expect send(name, request).starts_with("OK")
+    }
+
+    lose_power_and_log_in()
+    hook = "assembly hook ready=yes ordered=1 good=1 printing=0 waiting=0"
+    expect send("ann", "ASSEMBLIES")
+      == "OK 2\nassembly drive ready=no ordered=5 good=2 printing=0 waiting=3\n{hook}"
+    expect send("ann", "READY") == "OK 1\n{hook}"
   })
 }
 
@@ -328,6 +355,31 @@ test "a revision that races a verdict and a call leaves no old copy counted" {
   })
 }
 
+test "when two moves race a verdict, one succeeds and its part gets the good copies" {
+  with_server(() => {
+    start_two_claws()
+    (to_lift, to_wing, verdict) = simulate(
+      only: [],
+      () => tasks.all(
+        () => send("ann", "MOVE arm/claw lift/claw"),
+        () => send("bo", "MOVE arm/claw wing/claw"),
+        () => send("cy", "GOOD 1 rest"),
+      ),
+    )
+
+    (winner, refusal) = if to_lift.starts_with("OK") {
+      ("lift", to_wing)
+    } else {
+      ("wing", to_lift)
+    }
+
+    expect refusal == "ERR missing there's no such part"
+    expect verdict.count("state=good\n") == 2
+    expect send("cy", "ASSEMBLIES")
+      == "OK 1\nassembly {winner} ready=yes ordered=2 good=2 printing=0 waiting=0"
+  })
+}
+
 test "a forecast that races a failure and a call sees each change whole or not at all" {
   with_server(() => {
     start_two_claws()
@@ -407,6 +459,25 @@ test "whatever fails, a verdict that's sent again counts once and is kept" {
     start([])
     expect send("last", "LOGIN student {token_of("cy")}").starts_with("OK")
     expect send("last", "PARTS arm").ends_with("ordered=2 good=0 printing=1 waiting=1")
+  })
+}
+
+test "whatever fails, a part and its pieces move together or not at all" {
+  with_server(() => {
+    start_two_claws()
+    reply = simulate(() => send("ann", "MOVE arm/claw arm/hook"))
+
+    expect send("later", "LOGIN student {token_of("bo")}").starts_with("OK")
+    if not reply.starts_with("OK") and not reply.starts_with("ERR unsaved") {
+      wait_for_earlier_changes("later")
+    }
+
+    listed = send("later", "PARTS arm")
+    name = if listed.contains("arm/hook") { "arm/hook" } else { "arm/claw" }
+    if reply.starts_with("OK") { expect listed == reply }
+    if reply.starts_with("ERR unsaved") { expect name == "arm/claw" }
+    expect listed.starts_with("OK 1\npart {name} ")
+    expect send("later", "BED prusa").count("part={name} ") == 2
   })
 }
 

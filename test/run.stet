@@ -154,6 +154,19 @@ fn check_refused_forecast(edit student: Client, edit printer: Client) {
   if Clock.monotonic() - started > 5s { panic("the refusal came too late") }
 }
 
+// A part that's printing goes to a new assembly, and then back.
+fn check_move_when_full(edit student: Client) {
+  before = student.ask("BED prusa")
+  name = before[1].words().list()[2].trim_prefix("part=")
+  elsewhere = "{long_name(1)}/{long_name(1)}"
+  student.expect_lines("MOVE {name} {elsewhere}", 1)
+  if student.ask("BED prusa") != before.map(line => line.replace(name, elsewhere)) {
+    panic("just that part's pieces should have been renamed")
+  }
+
+  student.expect_lines("MOVE {elsewhere} {name}", 1)
+}
+
 fn check_largest_spool(port: net.Port) {
   var student = Client.log_in(port, "student", "ann")
   var printer = Client.log_in(port, "printer", "prusa")
@@ -189,6 +202,7 @@ fn check_largest_spool(port: net.Port) {
   student.expect_lines("STUCK", max_parts)
   printer.expect_lines("CALL 10000x10000 5 1 10m {long_name(0)}", 1 + max_pieces)
   student.expect_lines("BED prusa", 1 + max_pieces)
+  check_move_when_full(edit student)
   every_piece = List.filled_by(max_pieces, i => "{i + 1}").join(" ")
   student.expect_lines("FAILED 2 {every_piece}", max_pieces + 1)
   student.expect_lines("RETIRE {long_name(0)}", 0)

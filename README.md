@@ -132,7 +132,7 @@ in four seconds gets `ERR large`.
 
 **Proved.** The proofs are about the spool's operations, and end at the data that's saved or handed
 to the code that writes the reply. They reach back to the parsed request for roles, verdicts,
-REVISE, READY, and a new bed's printer, setup and deadline. They take the store's word for its
+REVISE, MOVE, READY, and a new bed's printer, setup and deadline. They take the store's word for its
 tables, and don't rule out a panic, which would discard that change.
 
 *Beds*
@@ -141,7 +141,8 @@ tables, and don't rule out a panic, which would discard that change.
 - A bed's warm-up and print times end no later than the earliest visit that was still to come when
   it was planned.
 - No change replaces or removes a bed that has an unacknowledged piece. A new bed gets a number
-  higher than any before. After that it only gains verdicts, and a verdict never changes.
+  higher than any before. After that its pieces only gain verdicts, or take their part's new name
+  when it's moved. A verdict never changes.
 - A printer is idle only for the reason that it's given. A copy is left waiting only if it's of
   another material, or the bed has no time or no spot left for it, or has 500 pieces.
 - No copy is left off for the sake of a piece that's due later, or is undated. One that's left
@@ -169,6 +170,14 @@ tables, and don't rule out a panic, which would discard that change.
 - An assembly is ready, and is in READY, exactly when every copy of every part that's saved under
   its name is good.
 
+*Moves*
+- A moved part has the same design, number and counts under its new name, its old name is free, and
+  no other part changes.
+- Its current design's pieces take the new name, so none becomes superseded. No other piece changes.
+- If it leaves its assembly empty, that date goes. Otherwise no date changes.
+- A student's move is refused only if no part has the first name, or one has the second. A move
+  that's refused changes nothing. That the store saves a move when the spool is full is only tested.
+
 *Roles*
 - The only change that a printer can make is CALL, and a student can't make that one.
 
@@ -176,7 +185,7 @@ tables, and don't rule out a panic, which would discard that change.
 - The rules above on replacing beds, on verdicts, on the numbers of beds and designs, and on
   printing copies. They're proved too.
 - A part's good copies go up by exactly its pieces that have just been marked good, and go down only
-  in a change that leaves the beds alone.
+  in a change that leaves the beds alone. One that's moved arrives with the counts that it had.
 
 **Only tested**
 - The rest of the order in NOTES.md: ties, the further whole assemblies, and the single copies. Beds
@@ -191,6 +200,7 @@ tables, and don't rule out a panic, which would discard that change.
   rules above, along with STUCK, reading requests and writing replies. Random seasons of requests
   are compared with a model that sees only the protocol's text. It checks `no-time` by playing the
   coming visits.
+- That a new assembly has no date, even if an earlier one had its name.
 - Time zones, logging in, the limits, and that no token is sent back, logged or saved.
 - That confirmed changes survive crashes, power failures and a full disk, and that requests which
   arrive together don't interfere.

@@ -2,14 +2,31 @@
 // bookkeeping.stet requires every change to keep it so. None of this is compiled.
 part of state
 
-// Whether each part's printing copies are its current design's unacknowledged pieces on the beds.
+// Whether each part's printing copies are its current design's unacknowledged pieces on the beds,
+// and those pieces have its name.
 pub spec fn State.is_balanced(self) -> Bool {
   every key: PartKey {
     if @parts.row(key) is some(part) {
       part.printing == @on_beds(name_of(key), part.design_id)
         and Int(part.design_id) <= @designs_made
     }
-  } and @has_no_future_pieces()
+  }
+    and @has_no_future_pieces()
+    and @has_one_name_per_design()
+}
+
+// This is why a part finds no pieces of its design already under the name that it moves to.
+spec fn State.has_one_name_per_design(self) -> Bool {
+  every key: PartKey {
+    if @parts.row(key) is some(part) {
+      every other: PartKey {
+        if other != key {
+          @parts.row(other)?.design_id != part.design_id
+            and @on_beds(name_of(other), part.design_id) == 0
+        }
+      }
+    }
+  }
 }
 
 // This is why a new design starts with no pieces.
@@ -76,4 +93,86 @@ proof fn verdict_keeps_balance(before: State, after: State, printer: Name, was: 
   }
 
   prove after.has_no_future_pieces()
+}
+
+proof fn move_keeps_balance(before: State, after: State, from: PartName, to: PartName) {
+  require before.is_balanced(), before.can_move(from, to), after.has_moved(before, from, to)
+  claim after.is_balanced()
+
+  moved = before.parts.row(key_of(from))?.design_id else return
+  prove every name: PartName {
+    every id: DesignId {
+      after.on_beds(name, id)
+        == if id == moved and name == from {
+          0
+        } else if id == moved and name == to {
+          before.on_beds(to, id) + before.on_beds(from, id)
+        } else {
+          before.on_beds(name, id)
+        }
+    }
+  } by {
+    before.on_beds_is_total(name, id)
+    before.on_beds_is_total(from, id)
+    after.on_beds_is_total(name, id)
+    renaming_carries_over(before.beds.contents(), after.beds.contents(), moved, from, to, name, id)
+  }
+}
+
+// This is `on_beds` for a plain map, from which an induction can take one bed at a time.
+spec fn total_on(latest: SpecMap<Name, Bed>, name: PartName, id: DesignId) -> Int {
+  latest.entry_list().sum(entry => entry.value.tally(name, id, none))
+}
+
+proof fn State.on_beds_is_total(self, name: PartName, id: DesignId) {
+  claim @on_beds(name, id) == total_on(@beds.contents(), name, id)
+}
+
+proof fn renaming_carries_over(
+  before: SpecMap<Name, Bed>,
+  after: SpecMap<Name, Bed>,
+  moved: DesignId,
+  from: PartName,
+  to: PartName,
+  name: PartName,
+  id: DesignId,
+) {
+  require from != to
+  require every printer: Name {
+    match (before.get(printer), after.get(printer)) {
+      (some(was), some(bed)) => bed.has_renamed(was, moved, from, to)
+      (none, none) => true
+      else => false
+    }
+  }
+
+  claim total_on(after, name, id)
+    == if id == moved and name == from {
+      0
+    } else if id == moved and name == to {
+      total_on(before, to, id) + total_on(before, from, id)
+    } else {
+      total_on(before, name, id)
+    }
+
+  decreases before.size()
+
+  printer = before.keys().first() else {
+    prove if after.keys().first() is some(key) { after.has(key) }
+    prove after.is_empty()
+    return
+  }
+
+  was = before.get(printer) else return
+  bed = after.get(printer) else return
+  prove bed.tally(name, id, none)
+    == if id == moved and name == from {
+      0
+    } else if id == moved and name == to {
+      was.tally(to, id, none) + was.tally(from, id, none)
+    } else {
+      was.tally(name, id, none)
+    }
+
+  renaming_carries_over(before.without(printer), after.without(printer), moved, from, to, name, id)
 }

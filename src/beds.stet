@@ -108,7 +108,27 @@ pub fn Bed.acknowledge(edit self, index: Size, verdict: Verdict) -> Bool {
   true
 }
 
+// Whether it's the earlier bed with a new name on that design's pieces, and no other change.
+pub spec fn Bed.has_renamed(
+  self,
+  earlier: Bed,
+  id: DesignId,
+  from: PartName,
+  to: PartName,
+) -> Bool {
+  @is_same_run(earlier) and every index, piece in earlier.pieces {
+    @pieces[index]
+      == if piece.name == from and piece.design_id == id {
+        Piece { ..piece, name: to }
+      } else {
+        piece
+      }
+  }
+}
+
 pub fn Bed.rename_pieces(edit self, design_id: DesignId, from: PartName, to: PartName) {
+  claim @has_renamed(old self, design_id, from, to)
+
   for edit piece in @pieces {
     if piece.is_of(from, design_id) { piece.name = to }
   }

@@ -34,18 +34,28 @@ pub fn run(edit state: State, context: Context, command: Command) -> List<Text> 
     (old state).has_good_copies_of(state)
   }
 
-  // The rules on beds, verdicts and revisions hold for what this request asked.
+  // The rules on beds, verdicts, revisions and moves hold for what this request asked.
   claim if succeeds {
     match command {
       :call(setup) => state.has_answered(old state, context.caller.name, setup, context.now)
       :acknowledge(bed, selection, verdict) => state.has_taken(old state, bed, selection, verdict)
       :revise(name, design) => state.has_revised(old state, name, design)
+      :move_part(from, to) => state.has_moved(old state, from, to)
       else => true
     }
   }
 
   claim if fails and command is :acknowledge(bed, selection, verdict) {
     context.caller.role is :printer or (old state).cannot_take(bed, selection, verdict)
+  }
+
+  // A student can move any part to any free name, and a move that's refused changes nothing.
+  claim if command is :move_part(from, to) {
+    if context.caller.role is :student and (old state).can_move(from, to) {
+      succeeds
+    } else {
+      fails and identical(state, old state)
+    }
   }
 
   // A date is changed only by DUE, or by dropping or moving that assembly's parts.

@@ -113,8 +113,6 @@ proof fn move_keeps_balance(before: State, after: State, from: PartName, to: Par
     }
   } by {
     before.on_beds_is_total(name, id)
-    before.on_beds_is_total(from, id)
-    after.on_beds_is_total(name, id)
     renaming_carries_over(before.beds.contents(), after.beds.contents(), moved, from, to, name, id)
   }
 }

@@ -130,10 +130,10 @@ in four seconds gets `ERR large`.
 
 ## How sure it is
 
-**Proved.** The proofs are about the spool's operations, and end at the data that's saved or handed
-to the code that writes the reply. They reach back to the parsed request for roles, verdicts,
-REVISE, MOVE, READY, and a new bed's printer, setup and deadline. They take the store's word for its
-tables, and don't rule out a panic, which would discard that change.
+**Proved.** The proofs cover what the spool decides, but not reading a request, writing its reply or
+saving to the disk. Any change can also fail from a full disk or an internal error. For roles,
+verdicts, REVISE, MOVE, READY, and a new bed's printer, setup and deadline, it's also proved that the
+spool acts on the request just as it was read. For the rest, that's only tested.
 
 *Beds*
 - Each piece on a new bed is of its part's current saved design. The pieces are that design's size,
@@ -145,13 +145,13 @@ tables, and don't rule out a panic, which would discard that change.
   when it's moved. A verdict never changes.
 - A printer is idle only for the reason that it's given. A copy is left waiting only if it's of
   another material, or the bed has no time or no spot left for it, or has 500 pieces.
-- No copy is left off for the sake of a piece that's due later, or is undated. One that's left
-  waiting already couldn't go on the bed before any such piece was added.
-- If an assembly is in the earliest group, and the packer can fit all of its waiting copies on the
-  empty bed, the bed gets all the waiting copies of that assembly, or of one in that group with no
-  more print time left. This is proved of the planner, while fewer than 50,000 copies are waiting.
-  An assembly's last waiting copy is fitted if it can be, but it doesn't say which larger
-  arrangements the packer finds, or what else goes on the bed.
+- A dated assembly's copy is never left off for the sake of a piece that's due later, or is undated.
+  If it's left waiting, it didn't fit even before those pieces were added.
+- If the packer finds that an empty bed could hold all the waiting copies of an assembly in the
+  earliest group, the bed gets them all, or all those of another in that group with no more print
+  time left. The packer can miss a way to fit two or more copies. The proof is of the bed's plan,
+  with fewer than 50,000 copies waiting. It says nothing once the earliest group has no copy
+  waiting. That later groups get whole assemblies too is only tested.
 
 *Dates*
 - With no dates set, all assemblies are one group.
@@ -163,9 +163,13 @@ tables, and don't rule out a panic, which would discard that change.
   spool, its printing copies are always its current design's unacknowledged pieces on the beds.
 - A call moves one copy from waiting to printing for each piece, and changes no other count.
 - A verdict changes just the pieces that it selects. Each newly good piece of a current design adds
-  one good copy, each newly failed one adds one waiting copy, and no other piece changes a count.
-  It's refused only if the bed or a piece isn't there, or a piece has the opposite verdict.
-- Only GOOD adds to a design's good copies, and only SCRAP takes from them.
+  one good copy, and each newly failed one adds one waiting copy. A superseded piece or a repeated
+  verdict changes no count.
+- A student's verdict is refused only if the bed or a piece isn't there, or a piece has the opposite
+  verdict.
+- While a part keeps its design, only GOOD adds to its good copies, and only SCRAP takes from them.
+  REVISE, REMOVE and RETIRE discard them along with the design. That no request discards a design
+  by mistake is only tested.
 - A new or revised design gets a number higher than any before, and starts with no good copies.
 - An assembly is ready, and is in READY, exactly when every copy of every part that's saved under
   its name is good.
@@ -174,7 +178,7 @@ tables, and don't rule out a panic, which would discard that change.
 - A moved part has the same design, number and counts under its new name, its old name is free, and
   no other part changes.
 - Its current design's pieces take the new name, so none becomes superseded. No other piece changes.
-- If it leaves its assembly empty, that date goes. Otherwise no date changes.
+- If it leaves its assembly empty, that assembly's date goes. No other date changes.
 - A student's move is refused only if no part has the first name, or one has the second. A move
   that's refused changes nothing. That the store saves a move when the spool is full is only tested.
 
@@ -188,13 +192,14 @@ tables, and don't rule out a panic, which would discard that change.
   in a change that leaves the beds alone. One that's moved arrives with the counts that it had.
 
 **Only tested**
-- The rest of the order in NOTES.md: ties, the further whole assemblies, and the single copies. Beds
-  are compared with a plain planner's, on parts as wide as the plate, where it's clear what fits.
+- The rest of the order in which a bed is filled (see NOTES.md): ties, whole assemblies after the
+  first, and single copies. Beds are compared with a plain planner's, on parts as wide as the plate,
+  where it's clear what fits.
 - That with no dates, beds are as they were before there were any. The plain planner is also run
   without dates, and the packer is compared with its earlier, slower version.
 - Forecasts. They use the same code as real calls and verdicts, but nothing is proved of their
   answers. Each random season ends by doing just what its forecast supposes, and checks that every
-  assembly becomes ready when it said.
+  assembly becomes ready when it said. REVIEWS.md has a case that FORECAST and STUCK get wrong.
 - That an assembly whose pieces are all one size is completed if they fit in rows and columns.
 - What SUBMIT, ORDER, SCRAP, REMOVE, RETIRE, DUE, VISIT and CANCEL accept and change, beyond the
   rules above, along with STUCK, reading requests and writing replies. Random seasons of requests

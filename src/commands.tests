@@ -115,6 +115,12 @@ test "a printer is given a bed for the next visit, and can ask for it again" {
     .ends_with("\npiece 1 part=arm/claw design=2 at=5,5 size=167x30 turned=yes state=printing")
 }
 
+test "a call that comes partway through a second has only the rest of it" {
+  var spool = spool_after(["SUBMIT arm/beam 210x40 pla 1h 1", "VISIT +70m"])
+  spool.now += 1us
+  expect spool.call("prusa").contains("reason=nothing-fits")
+}
+
 test "a printer is told why it has to stay idle" {
   var spool = spool_after(["SUBMIT arm/claw 40x30 pla 2h 1"])
   expect spool.call("prusa") == "OK 1\nidle prusa reason=no-visit"

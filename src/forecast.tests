@@ -106,6 +106,37 @@ test "a bed is unloaded at the first visit by which it has finished" {
   }
 }
 
+const next_day = "2027-01-09T15:00:00-05:00"
+
+// The arm's bed is given out this long after 15:00:00. Then a visit is planned, and a hook ordered.
+fn arm_and_hook(delay: Duration, visit: Str) -> Spool {
+  var spool = spool_after(["SUBMIT arm/beam 210x40 pla 1h 1", "VISIT +24h"])
+  spool.now += delay
+  expect spool.call("prusa").contains("finish=2027-01-08T16:10:00-05:00")
+  spool.run(["VISIT {visit}", "DUE arm +2h", "SUBMIT hook/tip 20x20 pla 1h 1"])
+  spool
+}
+
+test "a visit at a bed's stated finish unloads it, even if the call came partway through a second" {
+  var spool = arm_and_hook(each(0s, 1us, 500ms, 1s - 1us), "2027-01-08T16:10:00-05:00")
+  expect spool.list("FORECAST") == [
+    "forecast arm expected=2027-01-08T16:10:00-05:00 left=0 due=2027-01-08T17:00:00-05:00 on-time=yes",
+    "forecast hook expected={next_day} left=0",
+  ]
+  expect spool.send("STUCK") == "OK 0"
+}
+
+test "a visit one second before a bed's stated finish is too early" {
+  var spool = arm_and_hook(each(0s, 1us, 500ms, 1s - 1us), "2027-01-08T16:09:59-05:00")
+  expect spool.list("FORECAST") == [
+    "forecast arm expected={next_day} left=0 due=2027-01-08T17:00:00-05:00 on-time=no",
+    "forecast hook expected=none left=1",
+  ]
+  expect spool.list("STUCK") == [
+    "part hook/tip design=2 size=20x20 material=pla time=60m ordered=1 good=0 printing=0 waiting=1 reason=no-time",
+  ]
+}
+
 test "a printer that can no longer log in is neither unloaded nor given a bed" {
   var spool = club_after([])
   expect spool.call("ender").starts_with("OK 4\nbed 1 ")

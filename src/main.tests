@@ -134,6 +134,30 @@ test "a forecast changes nothing, and a ready assembly keeps its date through a 
   })
 }
 
+test "a visit at a bed's stated finish unloads it, before and after a restart" {
+  with_server(() => {
+    expect send("ann", "SUBMIT arm/beam 210x40 pla 1h 1").starts_with("OK")
+    next_day: Text = send("ann", "VISIT +24h").words().list()[3]
+    scenarios.wait(each(0ms, 450ms))
+    bed = send("prusa", "CALL 220x220 5 3 10m pla")
+    finish: Text = bed.words().list()[7].trim_prefix("finish=")
+    for request in ["VISIT {finish}", "SUBMIT hook/tip 20x20 pla 1h 1"] {
+      expect send("ann", request).starts_with("OK")
+    }
+
+    due: Text = send("ann", "DUE arm +2h").words().list()[9]
+    for _ in 0..2 {
+      expect send("ann", "FORECAST") == """
+        OK 2
+        forecast arm expected={finish} left=0 {due} on-time=yes
+        forecast hook expected={next_day} left=0
+        """
+      expect send("ann", "STUCK") == "OK 0"
+      lose_power_and_log_in()
+    }
+  })
+}
+
 test "a moved part keeps its good copies through a restart" {
   with_server(() => {
     for (name, request) in [

@@ -61,6 +61,11 @@ pub Bed is store.Row
 pub fn Bed.finish(self) -> Moment {
   claim @start < result <= @unload
 
+  // It has no fraction of a second that a reply would hide, and is neither late nor early.
+  claim result.micros() % 1_000_000 == 0
+  claim result.seconds() - @start.seconds()
+    == 60 * (@setup.warm_up + @pieces.sum(piece => piece.design.minutes))
+
   @start + 1m * (@setup.warm_up + @pieces.sum(piece => piece.design.minutes))
 }
 

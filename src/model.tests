@@ -56,6 +56,9 @@ fn pair(text: Str, separator: Str) -> (Int, Int) {
   (number(first), number(second else ""))
 }
 
+// The protocol's times have no fraction of a second, though the clock does.
+fn whole_second(moment: Moment) -> Moment { moment - 1ms * (moment.ms() % 1_000) }
+
 fn assembly_of(part: Str) -> Text { part.cut('/').0 }
 
 fn Machine.has_room(self, order: Order) -> Bool {
@@ -187,7 +190,7 @@ fn Model.date(edit self, edit spool: Spool, assembly: Str) {
     expect reply.starts_with("ERR past")
   } else {
     expect reply.starts_with("OK")
-    @dues[assembly] = spool.now + 1h * hours
+    @dues[assembly] = whole_second(spool.now + 1h * hours)
   }
 }
 
@@ -195,7 +198,16 @@ fn Model.visit(edit self, edit spool: Spool) {
   name = @pick(students)
   minutes = 1 + @rng.below(400)
   expect spool.send_as(student(name), "VISIT +{minutes}m").starts_with("OK")
-  @visits.push_unique((spool.now + 1m * minutes, name))
+  @visits.push_unique((whole_second(spool.now + 1m * minutes), name))
+}
+
+// Plans a visit for the finish that a bed showed, or a second to either side of it.
+fn Model.visit_at_finish(edit self, edit spool: Spool) {
+  running = @loads.values().filter(load => load.is_occupied() and load.finish - 1s > spool.now)
+  if running.is_empty() { return }
+  (at, name) = (@pick(running).finish + @pick([-1s, 0s, 0s, 1s]), @pick(students))
+  expect spool.send_as(student(name), "VISIT {at}").starts_with("OK")
+  @visits.push_unique((at, name))
 }
 
 // One of the students tries to cancel a coming visit, which may not be theirs.
@@ -296,7 +308,7 @@ fn Model.call(edit self, edit spool: Spool, machine: Machine, material: Str) {
   can_complete = urgent.any(part => @waiting_in(assembly_of(part)) == 1)
   finish = spool.now + 1m * (machine.warm_up + @load_bed(machine, material, lines))
   expect finish <= visit
-  expect time.parse(field(lines[1], "finish")) == finish
+  expect time.parse(field(lines[1], "finish")) == whole_second(finish)
   expect time.parse(field(lines[1], "unload")) == visit
 
   // The earliest group that has anything to print goes first. If one piece would complete an
@@ -507,9 +519,9 @@ fn Model.check_forecast(self, line: Str, asked: Moment, ready_at: Moment?) {
 
 fn play_season(seed: u64) {
   var spool = Spool {}, model = Model { rng: random.new(seed) }
-  for _ in 0..190 {
+  for _ in 0..200 {
     part = model.pick_part()
-    match model.rng.below(40) {
+    match model.rng.below(42) {
       0..=4 => model.design(edit spool, part)
       5..=7 => model.change_order(edit spool, part)
       8 => model.drop(edit spool, part)
@@ -524,6 +536,11 @@ fn play_season(seed: u64) {
       }
       25..=27 => model.date(edit spool, assembly_of(part))
       28..=32 => model.move(edit spool, part)
+      33 => spool.now += 250ms * model.rng.below(8)
+      34 => {
+        model.visit_at_finish(edit spool)
+        model.check_stuck(edit spool)
+      }
       else => model.acknowledge(edit spool)
     }
 
@@ -532,6 +549,7 @@ fn play_season(seed: u64) {
   }
 
   for _ in 0..model.rng.below(6) { model.visit(edit spool) }
+  if model.rng.below(2) == 0 { model.visit_at_finish(edit spool) }
   spool.printer_names.retain(_ => model.rng.below(4) > 0)
   model.follow_forecast(edit spool)
 }

@@ -18,6 +18,7 @@ None.
 10. With no dates set, all assemblies are one group, so dates play no part in any bed.
 11. A move never costs a part its good copies, and changes no other part.
 12. A move that's refused changes nothing.
+13. For FORECAST and STUCK, a bed is finished exactly when it says.
 
 ## Other rules
 - Assemblies due at the same moment form a group, and the undated ones form the last. A bed serves
@@ -37,6 +38,7 @@ None.
 - A bed aims only for the next visit. If nothing can finish by then, or no visit is planned, the
   printer stays idle. A part that's longer than every gap waits until someone cancels a visit.
 - A bed takes its warm-up plus the sum of its pieces' times, and may finish exactly at the visit.
+  Its time runs from the instant of the call, but its `finish` is rounded down to a whole second.
 - A visit is one moment. For a long meeting, enter one for each time that a bed could be unloaded.
 - Adding or canceling a visit doesn't change a bed that has been given out. A student can cancel
   only their own visits, even if another has left STUDENTS. But any student can change any part or

@@ -140,6 +140,8 @@ spool acts on the request just as it was read. For the rest, that's only tested.
   are inside the margins and at least the gap apart, and use the material that the printer reported.
 - A bed's warm-up and print times end no later than the earliest visit that was still to come when
   it was planned.
+- A bed's finish is a whole second: the one in which its warm-up and print times end. That BED shows
+  that second, and that FORECAST and STUCK go by it, is only tested.
 - No change replaces or removes a bed that has an unacknowledged piece. A new bed gets a number
   higher than any before. After that its pieces only gain verdicts, or take their part's new name
   when it's moved. A verdict never changes.
@@ -199,7 +201,7 @@ spool acts on the request just as it was read. For the rest, that's only tested.
   without dates, and the packer is compared with its earlier, slower version.
 - Forecasts. They use the same code as real calls and verdicts, but nothing is proved of their
   answers. Each random season ends by doing just what its forecast supposes, and checks that every
-  assembly becomes ready when it said. REVIEWS.md has a case that FORECAST and STUCK get wrong.
+  assembly becomes ready when it said.
 - That an assembly whose pieces are all one size is completed if they fit in rows and columns.
 - What SUBMIT, ORDER, SCRAP, REMOVE, RETIRE, DUE, VISIT and CANCEL accept and change, beyond the
   rules above, along with STUCK, reading requests and writing replies. Random seasons of requests

@@ -66,7 +66,7 @@ pub fn Bed.finish(self) -> Moment {
   claim result.seconds() - @start.seconds()
     == 60 * (@setup.warm_up + @pieces.sum(piece => piece.design.minutes))
 
-  @start + 1m * (@setup.warm_up + @pieces.sum(piece => piece.design.minutes))
+  (@start + 1m * (@setup.warm_up + @pieces.sum(piece => piece.design.minutes))).round_down(1s)
 }
 
 pub fn Bed.is_unloaded(self) -> Bool { @pieces.all(piece => piece.verdict is not none) }

@@ -75,6 +75,60 @@ test "an assembly whose pieces fit in rows and columns is completed on one bed" 
 
 test "a bed has at most 500 pieces" { expect plan(100h, ["arm/bead 1x1 pla 1m 1000"]).size == 500 }
 
+// ## Single copies on an empty plate
+
+// Returns the name, place and size of each piece that a 250x210 plate gets.
+fn call_wide_printer(edit spool: Spool) -> List<Text> {
+  spool.send_as(printer("prusa"), "CALL 250x210 5 3 10m pla").lines()[2..].map(line => {
+    words = line.words().list()
+    "{words[2]} {words[4]} {words[5]}"
+  })
+}
+
+fn eight_plates() -> Spool {
+  spool_after(["SUBMIT drive/plate 115x95 pla 1h 8", "VISIT +24h", "VISIT +48h", "VISIT +72h"])
+}
+
+test "eight plates that fit two by two take two beds" {
+  var spool = eight_plates()
+  expect call_wide_printer(edit spool).size == 4
+  expect spool.list("FORECAST") == ["forecast drive expected=2027-01-10T15:00:00-05:00 left=0"]
+  expect spool.send("ORDER drive/plate 3").starts_with("ERR started")
+  expect spool.send("ORDER drive/plate 4").ends_with("ordered=4 good=0 printing=4 waiting=0")
+}
+
+test "a dated part's rows leave no room for an undated one" {
+  var spool = eight_plates()
+  spool.run(["SUBMIT hook/tip 40x40 pla 10m 1", "DUE drive +50h"])
+  pieces = call_wide_printer(edit spool)
+  expect pieces.size == 4 and pieces.all(piece => piece.starts_with("part=drive/plate "))
+  expect spool.list("FORECAST") == [
+    "forecast drive expected=2027-01-10T15:00:00-05:00 left=0 due=2027-01-10T17:00:00-05:00 on-time=yes",
+    "forecast hook expected=2027-01-11T15:00:00-05:00 left=0",
+  ]
+}
+
+test "a large order gets three rows of three" {
+  var spool = spool_after(["SUBMIT a/b 75x60 pla 10m 20", "VISIT +24h"])
+  expect call_wide_printer(edit spool).size >= 9
+}
+
+test "the ways round stay mixed where rows would give no more, for lack of room or of time" {
+  var roomy = spool_after(["SUBMIT a/b 120x80 pla 10m 20", "VISIT +24h"])
+  expect call_wide_printer(edit roomy) == [
+    "part=a/b at=5,5 size=80x120",
+    "part=a/b at=88,5 size=120x80",
+    "part=a/b at=88,88 size=120x80",
+  ]
+
+  var hurried = spool_after(["SUBMIT a/b 115x95 pla 1h 8", "VISIT +200m"])
+  expect call_wide_printer(edit hurried) == [
+    "part=a/b at=5,5 size=95x115",
+    "part=a/b at=103,5 size=115x95",
+    "part=a/b at=103,103 size=115x95",
+  ]
+}
+
 // ## Due dates
 
 fn plan_three_hours(dates: [Str]) -> List<Text> {

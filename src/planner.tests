@@ -2,6 +2,7 @@ import random
 import ./beds { Setup }
 import ./geometry { Footprint, Plate }
 import ./helpers { printer, Spool, spool_after }
+import ./packing { Layout }
 
 // Returns the names of the pieces that go on a 100 mm square plate, which takes 10 minutes to warm
 // up and has PLA loaded.
@@ -127,6 +128,73 @@ test "the ways round stay mixed where rows would give no more, for lack of room 
     "part=a/b at=103,5 size=115x95",
     "part=a/b at=103,103 size=115x95",
   ]
+}
+
+// Lays pieces side by side from one margin, and counts those that end inside the other.
+fn count_in_line(side: Int, length: Int, plate: Plate) -> Int {
+  var count = 0
+  while plate.margin + count * (side + plate.gap) + side <= length - plate.margin { count += 1 }
+  count
+}
+
+fn count_in_plain_rows(size: Footprint, plate: Plate) -> Int {
+  count_in_line(size.width, plate.size.width, plate)
+    * count_in_line(size.depth, plate.size.depth, plate)
+}
+
+// The arm can't be completed, and its hub is the first part that can go on. The base is served
+// earlier but has nothing that can be printed, and the lift's pins come later.
+fn spool_with_hubs(size: Footprint, copies: Int, edit rng: random.Rng) -> Spool {
+  unprintable = ["9x9 tpu 2m", "9999x9 pla 2m", "9x9 pla 700h"]
+  var spool = spool_after([
+    "SUBMIT base/frame {unprintable[rng.below(3)]} 1",
+    "SUBMIT arm/beam {unprintable[rng.below(3)]} 1",
+    "SUBMIT arm/hub {size.width}x{size.depth} pla 1m {copies}",
+    "SUBMIT lift/pin 2x3 pla 720h 1",
+    "SUBMIT lift/cap 2x3 pla 1m 3",
+  ])
+  for request in ["DUE base +1h", "DUE arm +2h"] {
+    if rng.below(2) == 0 { spool.run([request]) }
+  }
+
+  spool
+}
+
+// The copies and the time are each either plentiful or close to what rows would hold.
+fn check_first_part(seed: u64) {
+  var rng = random.new(seed)
+  longest = [10, 40, 120][rng.below(3)]
+  size = Footprint { width: 1 + rng.below(longest), depth: 1 + rng.below(longest) }
+  plate = Plate {
+    size: Footprint { width: 130 + rng.below(130), depth: 130 + rng.below(130) },
+    margin: rng.below(6),
+    gap: rng.below(4),
+  }
+
+  in_rows = max(count_in_plain_rows(size, plate), count_in_plain_rows(size.turned(), plate))
+  limits =
+    List.filled_by(2, _ => if rng.below(3) == 0 { min(in_rows, 500) - rng.below(3) } else { 1_000 })
+  (copies, minutes) = (max(limits[0], 1), max(limits[1], 1))
+
+  var spool = spool_with_hubs(size, copies, edit rng)
+  spool.run(["VISIT +{10 + minutes}m"])
+  setup = "{plate.size.width}x{plate.size.depth} {plate.margin} {plate.gap} 10m pla"
+  _ = spool.send_as(printer("prusa"), "CALL {setup}")
+  pieces = spool.state.bed_of("prusa").pieces
+  hubs = pieces.filter(piece => piece.name.part == "hub").map(piece => piece.rect)
+  allowed = min(min(copies, minutes), 500)
+  expect pieces[0].name.part == "hub"
+  expect hubs.size >= min(in_rows, allowed)
+
+  // If putting each at its snuggest gives that many, then that's the bed.
+  var snug = Layout(plate)
+  while snug.placed.size < allowed and snug.place(size, :snug) is not none {}
+  if snug.placed.size >= min(in_rows, allowed) { expect hubs == snug.placed }
+}
+
+test "the first part on an empty plate gets at least what plain rows would give it" {
+  set_time_limit(120s)
+  check_first_part(u64(each(0..2_000)))
 }
 
 // ## Due dates

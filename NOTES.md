@@ -19,6 +19,7 @@ None.
 11. A move never costs a part its good copies, and changes no other part.
 12. A move that's refused changes nothing.
 13. For FORECAST and STUCK, a bed is finished exactly when it says.
+14. The first part on an empty plate never gets fewer single copies than plain rows would give it.
 
 ## Other rules
 - Assemblies due at the same moment form a group, and the undated ones form the last. A bed serves
@@ -35,6 +36,9 @@ None.
   tried with each piece at its snuggest, then with the long sides left to right, and then front to
   back. It stops looking for a group's whole assemblies once it has tried 50,000 of that group's
   copies in vain.
+- Single copies each go at their snuggest. If that gives the first part on an empty plate fewer than
+  plain rows would, within its waiting copies, the time and the limit of 500, it's laid in rows
+  instead, whichever way round holds more. Later parts aren't tried in rows.
 - A bed aims only for the next visit. If nothing can finish by then, or no visit is planned, the
   printer stays idle. A part that's longer than every gap waits until someone cancels a visit.
 - A bed takes its warm-up plus the sum of its pieces' times, and may finish exactly at the visit.

@@ -197,12 +197,13 @@ spool acts on the request just as it was read. For the rest, that's only tested.
 - The rest of the order in which a bed is filled (see NOTES.md): ties, whole assemblies after the
   first, and single copies. Beds are compared with a plain planner's, on parts as wide as the plate,
   where it's clear what fits.
-- That with no dates, beds are as they were before there were any. The plain planner is also run
-  without dates, and the packer is compared with its earlier, slower version.
+- That dates play no part in a bed when none is set. The plain planner is also run without dates,
+  and the packer is compared with its earlier, slower version.
 - Forecasts. They use the same code as real calls and verdicts, but nothing is proved of their
   answers. Each random season ends by doing just what its forecast supposes, and checks that every
   assembly becomes ready when it said.
 - That an assembly whose pieces are all one size is completed if they fit in rows and columns.
+- That the first part on an empty plate gets at least the copies that plain rows would give it.
 - What SUBMIT, ORDER, SCRAP, REMOVE, RETIRE, DUE, VISIT and CANCEL accept and change, beyond the
   rules above, along with STUCK, reading requests and writing replies. Random seasons of requests
   are compared with a model that sees only the protocol's text. It checks `no-time` by playing the

@@ -4,7 +4,9 @@
 //
 // A forecast can try millions of pieces. So the two loops over every space are kept small, and
 // tests that are hard to predict use `&` and `|`.
-import ./geometry { are_apart, Distance, Footprint, has_size, is_within_margins, Plate, Rect }
+import ./geometry {
+  are_apart, Distance, Footprint, has_size, is_within_margins, Length, Plate, Rect,
+}
 
 pub type Layout { pub readonly plate: Plate, pub readonly placed: List<Rect>, spaces: List<Rect> }
   claim every rect in @placed { is_within_margins(rect, @plate) }
@@ -53,6 +55,25 @@ fn Turning.avoids(self, way: Footprint) -> Bool {
     :wide => way.width < way.depth
     :deep => way.depth < way.width
   }
+}
+
+// Pieces of one size in plain rows and columns. On an empty plate, `place` with this turning fills
+// every one of their spots before it puts a piece the other way round.
+pub data Rows { turning: Turning, count: Int }
+
+pub fn fullest_rows(size: Footprint, plate: Plate) -> Rows {
+  way = if size.width < size.depth { size.turned() } else { size }
+  (wide, deep) = (count_in_rows(way, plate), count_in_rows(way.turned(), plate))
+  Rows { turning: if wide < deep { :deep } else { :wide }, count: max(wide, deep) }
+}
+
+fn count_in_rows(way: Footprint, plate: Plate) -> Int {
+  count_along(plate.size.width, way.width, plate) * count_along(plate.size.depth, way.depth, plate)
+}
+
+// The last piece in a line needs no gap after it.
+fn count_along(edge: Length, side: Length, plate: Plate) -> Int {
+  max(edge - 2 * plate.margin + plate.gap, 0) / (side + plate.gap)
 }
 
 // Adds a piece, which may be turned by 90 degrees. Returns none if there's no room.

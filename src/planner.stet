@@ -182,8 +182,28 @@ fn add_what_fits(edit draft: Draft, assembly: Assembly) {
   for done, member in members {
     invariant every earlier in members[..done] { has_its_share(earlier, draft) }
 
-    _ = add_waiting_copies(edit draft, member, :snug)
+    add_share(edit draft, member)
   }
+}
+
+// Adds as many copies as fit, each at its snuggest. That mixes the ways round, which often fits
+// more than plain rows. But if it gives the first part on the plate fewer, that part gets the rows.
+fn add_share(edit draft: Draft, member: Member) {
+  claim is_built_on(draft, old draft)
+  claim every piece in added_to(old draft, draft) { piece.is_new_copy_of(member) }
+  claim has_its_share(member, draft)
+
+  was_empty = draft.pieces.is_empty()
+  if add_waiting_copies(edit draft, member, :snug) { return }
+  if not was_empty or draft.pieces.is_empty() { return }
+
+  rows = packing.fullest_rows(member.part.design.footprint, draft.setup.plate)
+  if draft.pieces.size >= rows.count { return }
+
+  // The rows are no better if it was the time or the limit on pieces that ran out.
+  var in_rows = Draft(draft.setup, draft.start, draft.unload)
+  _ = add_waiting_copies(edit in_rows, member, rows.turning)
+  if in_rows.pieces.size > draft.pieces.size { draft = in_rows }
 }
 
 // Returns the assemblies that have copies waiting, with only those parts, largest first.

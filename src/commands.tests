@@ -68,6 +68,43 @@ test "a visit can be given in another zone's time" {
     == "OK 1\nvisit 2027-01-09T15:30:00-05:00 student=ann"
 }
 
+test "a range or a slip isn't taken for a time with an offset" {
+  var spool = spool_after(["SUBMIT arm/beam 210x40 pla 1h 1"])
+  time = each(
+    "2030-01-09T11:00-01:00",
+    "2030-01-09T18:00-00:00",
+    "2030-01-09T18-15",
+    "2030-01-09T22:00-01:00",
+    "2030-07-09T15:30-05:00",
+  )
+  expect spool.send("{each("VISIT", "CANCEL", "DUE arm")} {time}").starts_with("ERR bad")
+  expect spool.send("VISITS") == "OK 0"
+  expect spool.send("ASSEMBLIES").ends_with("waiting=1")
+}
+
+test "a time can have the server's own offset, a Z or a plus sign" {
+  var spool = spool_after([])
+  time = each("15:30-05:00", "20:30Z", "21:30+01:00", "20:30+00:00", "20:30Z[Etc/GMT-0]")
+  expect spool.send("VISIT 2030-01-09T{time}")
+    == "OK 1\nvisit 2030-01-09T15:30:00-05:00 student=ann"
+}
+
+test "a time that the clocks skip isn't told to add an offset" {
+  var spool = spool_after(["SUBMIT arm/beam 210x40 pla 1h 1"])
+  expect spool.send("{each("VISIT", "CANCEL", "DUE arm")} 2030-03-10T02:30")
+    == "ERR bad expected another time, since the clocks skip that time"
+}
+
+test "a time that comes twice needs an offset, and can have either" {
+  var spool = spool_after(["VISIT 2030-11-03T01:30-05:00", "VISIT 2030-11-03T01:30-04:00"])
+  expect spool.send("VISIT 2030-11-03T01:30")
+    == "ERR bad expected an offset such as -05:00, since the clocks change at that time"
+  expect spool.list("VISITS") == [
+    "visit 2030-11-03T01:30:00-04:00 student=ann",
+    "visit 2030-11-03T01:30:00-05:00 student=ann",
+  ]
+}
+
 // Returns the time of day after this many half hours.
 fn half_hour(count: Int) -> Text { "{(count / 2).zero_pad(2)}:{(count % 2 * 30).zero_pad(2)}" }
 

@@ -1,6 +1,6 @@
 // Runs requests against a plain State, with no network or disk.
 import time
-import zone
+import zone { Zone }
 import server/saved_state
 import ./access { Caller }
 import ./commands
@@ -18,6 +18,7 @@ const start = time.parse("2027-01-08T15:00:00-05:00") else panic("the time is va
 pub data Spool {
   state: State = State.new(),
   now: Moment = start,
+  zone: Zone = new_york,
   printer_names: List<Text> = ["prusa", "ender", "voron"],  // Those that can log in.
 }
 
@@ -35,7 +36,7 @@ pub fn Spool.send(edit self, line: Str) -> Text { @send_as(student("ann"), line)
 // As in the server, a change that's refused is discarded.
 pub fn Spool.send_as(edit self, caller: Caller, line: Str) -> Text {
   var draft = copy @state
-  context = Context { caller, now: @now, zone: new_york, printer_names: @printer_names }
+  context = Context { caller, now: @now, zone: @zone, printer_names: @printer_names }
   lines = respond(edit draft, context, line) catch reason { return reason.reply() }
 
   var tx = saved_state.fake_tx("", @now)

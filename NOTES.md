@@ -47,9 +47,8 @@ None.
 - Adding or canceling a visit doesn't change a bed that has been given out. A student can cancel
   only their own visits, even if another has left STUDENTS. But any student can change any part or
   date, or acknowledge any piece.
-- A local time that a clock change skips or repeats is refused unless it has an offset.
-- A time that could be a range within one day, such as `T09:00-11:00`, is refused, unless its ending
-  is the server's own offset. One such as `T22:00-01:00` is read as a time with an offset.
+- A local time that the clocks skip is refused. One that comes twice needs an offset.
+- An offset with a minus sign, even `-00:00`, is refused unless it's the server's own at that moment.
 - Printers confirm nothing. BED still shows a bed after its printer reports another material, or
   it's too late to start.
 - A piece can be acknowledged before its bed is due to finish. Acknowledging the last one tells the

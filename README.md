@@ -65,6 +65,11 @@ Lengths are whole millimeters, so round up. A time is `45m`, `2h` or `1h30m`. A 
 `2027-01-09T15:30` in the server's time zone, or that with an offset. It's one moment, and not a
 range. CANCEL needs the exact second, so give it the time that VISITS shows.
 
+An offset with a minus sign gets `ERR bad` unless it's the server's own at that moment, since
+`T11:00-01:00` or `T18-15` is more likely a range or a slip. To give another zone's time, use `Z` or
+an offset with a plus sign. A slip that happens to end in the server's own offset can't be caught:
+in a New York winter, `T18-05` is 18:00.
+
 | A student sends | To |
 |-|-|
 | `SUBMIT assembly/part WIDTHxDEPTH material time copies` | Order a part. The time is for one copy |

@@ -1,4 +1,5 @@
 // These tests run the real main on a simulated network, disk and clock.
+import net
 import tasks
 import server/scenarios {
   checkpoint, close, power_loss, send_sigterm, set_disk_fault, start, write_bytes,
@@ -209,6 +210,51 @@ test "a request that's cut off isn't run, even if what arrived makes sense" {
     close("ann")
     wait_for_earlier_changes("bo")
     expect send("bo", "PARTS arm").ends_with("good=0 printing=2 waiting=0")
+  })
+}
+
+// Sends the text on a new connection, and closes its sending side. Returns all that comes back
+// before the server closes the other side.
+fn send_file(text: Str) -> Text {
+  socket = net.connect("127.0.0.1", 8090)
+  socket.add(text.bytes)
+  Net.shutdown(socket)
+
+  var received = List<u8>()
+  while socket.next() is some(bytes) { received.extend(bytes) }
+  received.utf8_lossy()
+}
+
+const unfinished = "ERR unfinished a line has to end with a newline\n"
+
+test "a file's last line gets an error if it has no newline, and isn't run" {
+  with_server(() => {
+    beam = "part arm/beam design=1 size=210x40 material=pla time=60m ordered=1 good=0 printing=0 waiting=1"
+    claw = "part arm/claw design=2 size=40x30 material=pla time=45m ordered=2 good=0 printing=0 waiting=2"
+    (ending, last_reply, listed) =
+      each(("", "{unfinished}", "OK 1\n{beam}"), ("\n", "OK 1\n{claw}\n", "OK 2\n{beam}\n{claw}"))
+
+    file = """
+      LOGIN student {token_of("ann")}
+      SUBMIT arm/beam 210x40 pla 1h 1
+      SUBMIT arm/claw 40x30 pla 45m 2{ending}
+      """
+    expect send_file(file) == "OK 1\nstudent ann\nOK 1\n{beam}\n{last_reply}"
+    wait_for_earlier_changes("bo")
+    expect send("bo", "PARTS arm") == listed
+  })
+}
+
+test "a LOGIN with no newline gets just that error" {
+  with_server(() => {
+    expect send_file("LOGIN student {token_of("ann")}") == unfinished
+  })
+}
+
+test "a web page's request still gets no reply" {
+  with_server(() => {
+    expect send_file(each("POST / HTTP/1.1\r\nHost: spool\r\n\r\n", "POST / HTTP/1.1\r\n\r\nREADY"))
+      == ""
   })
 }
 

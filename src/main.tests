@@ -251,7 +251,39 @@ test "a LOGIN with no newline gets just that error" {
   })
 }
 
-test "a web page's request still gets no reply" {
+test "wherever a file is cut, each line that was begun gets a reply, and only whole ones are run" {
+  set_time_limit(120s)
+  claw = "OK 1\npart arm/claw design=1 size=40x30 material=pla time=45m"
+  (twelve, thirty) = (
+    "{claw} ordered=12 good=0 printing=0 waiting=12",
+    "{claw} ordered=30 good=0 printing=0 waiting=30",
+  )
+  missing = "ERR missing there's no such assembly"
+
+  // Each line, its reply, and what PARTS says after it. Several would make sense if cut short.
+  steps: List<(Text, Text, Text)> = [
+    ("LOGIN student {token_of("ann")}\n", "OK 1\nstudent ann", missing),
+    ("SUBMIT arm/claw 40x30 pla 45m 12\n", twelve, twelve),
+    ("ORDER arm/claw 30\r\n", thirty, thirty),
+    (" \n", "ERR unknown there's no such command, and HELP lists them", thirty),
+    ("RETIRE arm2\n", missing, thirty),
+    ("RETIRE arm\n", "OK 0", missing),
+  ]
+  whole = steps[..each(0..=steps.size)]
+  begun: Text = match steps.get(whole.size) {
+    some((line, _, _)) => line[..each(0..line.size)]
+    none => ""
+  }
+
+  with_server(() => {
+    expect send_file(whole.map(step => step.0).join("") + begun)
+      == whole.map(step => "{step.1}\n").join("") + if begun.is_empty() { "" } else { unfinished }
+    wait_for_earlier_changes("bo")
+    expect send("bo", "PARTS arm") == (whole.last()?.2 else missing)
+  })
+}
+
+test "a web page's request gets no reply" {
   with_server(() => {
     expect send_file(each("POST / HTTP/1.1\r\nHost: spool\r\n\r\n", "POST / HTTP/1.1\r\n\r\nREADY"))
       == ""

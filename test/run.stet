@@ -51,6 +51,20 @@ fn check_many_clients(port: net.Port) {
   _ = clients[0].ask("RETIRE arm")
 }
 
+// The longest line that's allowed comes last, with no newline, behind more replies than the server
+// holds back.
+fn check_unfinished_file(port: net.Port) {
+  var client = Client.log_in(port, "student", "ann")
+  client.socket.add(("HELP\n".repeat(200) + "SUBMIT arm/claw 40x30 pla 5m 2".pad_end(4_096)).bytes)
+  Net.shutdown(client.socket)
+
+  for _ in 0..200 { _ = client.receive() }
+  if not client.read_line().starts_with("ERR unfinished") { panic("the last line got no error") }
+  if not client.unread.is_empty() or client.socket.next() is not none {
+    panic("the connection should have closed")
+  }
+}
+
 // ## Forecasts
 
 // Has three printers report this setup, and plans 200 visits that are this far apart.
@@ -228,6 +242,7 @@ fn main() {
   if Exec.stream(server, :output)?.next() is none { panic("the server didn't start") }
 
   check_many_clients(port)
+  check_unfinished_file(port)
   check_season_forecast(port)
   check_hardest_season(port)
   check_largest_spool(port)

@@ -20,6 +20,7 @@ None.
 12. A move that's refused changes nothing.
 13. For FORECAST and STUCK, a bed is finished exactly when it says.
 14. The first part on an empty plate never gets fewer single copies than plain rows would give it.
+15. An unfinished line changes nothing.
 
 ## Other rules
 - Assemblies due at the same moment form a group, and the undated ones form the last. A bed serves
@@ -76,3 +77,5 @@ None.
 - Limits: 5,000 parts, 1,000 copies of each, 500 pieces on a bed, 2,000 coming visits, lengths of
   10,000 mm, times of 720 hours, names of 40 letters, digits and `- _ . +`, and lines of 4,096
   bytes. A connection that's silent for 30 minutes is closed.
+- Only a client that closes its sending side is told of an unfinished line. If the server closes the
+  connection, for silence or to shut down, the line is dropped with no reply.

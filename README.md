@@ -61,6 +61,10 @@ A request is one line, and case is ignored except in a token. The first has to b
 change may have been saved. If the connection broke, it may still be on its way to the disk, so give
 it a few seconds before you look.
 
+Every line has to end with a newline, even a LOGIN or the last in a file. If you close your sending
+side partway through one, it may have been cut off, so it isn't carried out. It gets
+`ERR unfinished`, after the replies to the lines before it, and then the connection closes.
+
 Lengths are whole millimeters, so round up. A time is `45m`, `2h` or `1h30m`. A *when* is `+2h`, or
 `2027-01-09T15:30` in the server's time zone, or that with an offset. It's one moment, and not a
 range. CANCEL needs the exact second, so give it the time that VISITS shows.
@@ -214,7 +218,8 @@ spool acts on the request just as it was read. For the rest, that's only tested.
   are compared with a model that sees only the protocol's text. It checks `no-time` by playing the
   coming visits.
 - That a new assembly has no date, even if an earlier one had its name.
-- Time zones, logging in, the limits, and that no token is sent back, logged or saved.
+- Time zones and offsets, logging in, the limits, and that no token is sent back, logged or saved.
+- That an unfinished line gets its error and changes nothing. A file is cut at every byte.
 - That confirmed changes survive crashes, power failures and a full disk, and that requests which
   arrive together don't interfere.
 - The largest spool that the limits allow, where the slowest request other than FORECAST took about

@@ -46,7 +46,17 @@ pub fn handle_connection(edit connection: listener.Connection, roster: Roster, l
 
 fn next_line(edit connection: listener.Connection) -> Text {
   connection.mark_idle()  // A shutdown doesn't wait for a connection that is between requests.
-  connection.read_line(max_line_size).utf8_lossy()
+  line = connection.read_line(max_line_size) catch :closed {
+    // What's left may have been cut off, so it's refused and not run.
+    if connection.buffered_size() > 0 {
+      connection.send("ERR unfinished a line has to end with a newline\n")
+      connection.mark_idle()  // Otherwise failing would reset the connection, and lose the reply.
+    }
+
+    fail listener.EndReason.closed
+  }
+
+  line.utf8_lossy()
 }
 
 fn respond(caller: Caller, roster: Roster, local: Zone, line: Str) -> List<Text> {

@@ -61,7 +61,7 @@ None.
 - A part can be moved while it's printing. Its pieces on every printer's latest bed take the new
   name, acknowledged or not, and verdicts count for it there. A superseded piece keeps the name
   that it had. A bed that has been given out isn't planned again for the part's new date.
- below the copies that are good or printing.
+- ORDER can't go below the copies that are good or printing.
 - An assembly is the parts submitted so far, so submit them all before trusting READY.
 - Assemblies share no parts. A bracket that two of them use is submitted under each, and a spare of
   one doesn't count for the other.

@@ -1,25 +1,6 @@
-import ./helpers { printer, Spool, spool_after, student }
+import ./helpers { club_after, printer, Spool, spool_after, student, v1, v2, v3 }
 
-const v1 = "2027-01-08T18:00:00-05:00"
-const v2 = "2027-01-08T21:00:00-05:00"
-const v3 = "2027-01-09T00:00:00-05:00"
 const in_seven_hours = "2027-01-08T22:00:00-05:00"
-
-// The club has one printer, three assemblies and three visits, and then sends the requests.
-fn club_after(requests: [Str]) -> Spool {
-  var spool = spool_after([])
-  expect spool.call("prusa").ends_with("reason=no-visit")
-  spool.run([
-    "SUBMIT drive/gear 20x20 pla 1h 4",
-    "SUBMIT badge/tag 20x20 pla 30m 1",
-    "SUBMIT hook/tip 20x20 pla 1h 1",
-    "VISIT +3h",
-    "VISIT +6h",
-    "VISIT +9h",
-  ])
-  spool.run(requests)
-  spool
-}
 
 test "with no dates a forecast goes by name, and anyone can ask for it" {
   var spool = club_after([])

@@ -62,6 +62,27 @@ pub fn spool_after(lines: [Str]) -> Spool {
   spool
 }
 
+// The visits that `club_after` plans.
+pub const v1 = "2027-01-08T18:00:00-05:00"
+pub const v2 = "2027-01-08T21:00:00-05:00"
+pub const v3 = "2027-01-09T00:00:00-05:00"
+
+// The club has one printer, three assemblies and three visits, and then sends the requests.
+pub fn club_after(requests: [Str], quick_part: Str = "badge/tag") -> Spool {
+  var spool = spool_after([])
+  expect spool.call("prusa").ends_with("reason=no-visit")
+  spool.run([
+    "SUBMIT drive/gear 20x20 pla 1h 4",
+    "SUBMIT {quick_part} 20x20 pla 30m 1",
+    "SUBMIT hook/tip 20x20 pla 1h 1",
+    "VISIT +3h",
+    "VISIT +6h",
+    "VISIT +9h",
+  ])
+  spool.run(requests)
+  spool
+}
+
 fn respond(edit state: State, context: Context, line: Str) -> List<Text> {
   match protocol.parse(line) {
     :query(query) => queries.run(state, context, query)

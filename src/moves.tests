@@ -1,27 +1,10 @@
-import ./helpers { printer, Spool, spool_after }
+import ./helpers { club_after, printer, Spool, spool_after, v1, v2, v3 }
 
-const v1 = "2027-01-08T18:00:00-05:00"
-const v2 = "2027-01-08T21:00:00-05:00"
-const v3 = "2027-01-09T00:00:00-05:00"
-
-// The club has one printer, three visits and a misspelled hub, and then sends the requests.
-fn club_after(requests: [Str]) -> Spool {
-  var spool = spool_after([])
-  expect spool.call("prusa").ends_with("reason=no-visit")
-  spool.run([
-    "SUBMIT drive/gear 20x20 pla 1h 4",
-    "SUBMIT drvie/hub 20x20 pla 30m 1",
-    "SUBMIT hook/tip 20x20 pla 1h 1",
-    "VISIT +3h",
-    "VISIT +6h",
-    "VISIT +9h",
-  ])
-  spool.run(requests)
-  spool
-}
+// The drive's hub was submitted under a misspelled assembly.
+fn club_with_typo(requests: [Str]) -> Spool { club_after(requests, quick_part: "drvie/hub") }
 
 test "a part joins another assembly, and the one that it emptied is gone" {
-  var spool = club_after([])
+  var spool = club_with_typo([])
   expect spool.send("MOVE drvie/hub drive/hub") == """
     OK 1
     part drive/hub design=2 size=20x20 material=pla time=30m ordered=1 good=0 printing=0 waiting=1
@@ -34,7 +17,7 @@ test "a part joins another assembly, and the one that it emptied is gone" {
 }
 
 test "a part takes its good copies along, and its old name starts afresh" {
-  var spool = club_after([])
+  var spool = club_with_typo([])
   expect spool.call("prusa").starts_with("OK 4\nbed 1 ")
   spool.run(["GOOD 1 rest", "MOVE drvie/hub drive/hub"])
   hook = "assembly hook ready=yes ordered=1 good=1 printing=0 waiting=0"
@@ -53,7 +36,7 @@ test "a part takes its good copies along, and its old name starts afresh" {
 }
 
 test "a move that's refused changes nothing" {
-  var spool = club_after([])
+  var spool = club_with_typo([])
   before = spool.send("ASSEMBLIES")
   for (request, refusal) in [
     ("MOVE wing/rib drive/gear", "ERR missing"),
@@ -78,7 +61,7 @@ test "HELP lists MOVE" {
 // ## Dates
 
 test "a date outlasts a renaming, but goes when its last part moves away" {
-  var spool = club_after(["DUE hook {v2}"])
+  var spool = club_with_typo(["DUE hook {v2}"])
   others = spool.list("ASSEMBLIES")[..2]
   counts = "ready=no ordered=1 good=0 printing=0 waiting=1"
   for (request, line) in [
@@ -92,7 +75,7 @@ test "a date outlasts a renaming, but goes when its last part moves away" {
 }
 
 test "a part is served by the date of the assembly that it joins" {
-  var spool = club_after(["DUE drive {v2}"])
+  var spool = club_with_typo(["DUE drive {v2}"])
   expect spool.list("FORECAST")[0] == "forecast drive expected={v2} left=0 due={v2} on-time=yes"
   spool.run(["MOVE hook/tip drive/tip"])
   expect spool.list("FORECAST") == [
@@ -105,7 +88,7 @@ test "a part is served by the date of the assembly that it joins" {
 
 // Bed 1, on the Prusa, has the hub, the tip and a gear. Bed 2, on the Ender, has two more gears.
 fn club_with_gears_printing() -> Spool {
-  var spool = club_after([])
+  var spool = club_with_typo([])
   expect spool.call("prusa").contains("piece 3 part=drive/gear ")
   expect spool.call("ender").count("part=drive/gear ") == 2
   spool

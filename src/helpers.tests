@@ -1,4 +1,4 @@
-// Runs requests against a plain State, with no network or disk.
+// What the tests share. A Spool runs requests against a plain State, with no network or disk.
 import time
 import zone { Zone }
 import server/saved_state
@@ -89,3 +89,14 @@ fn respond(edit state: State, context: Context, line: Str) -> List<Text> {
     :command(command) => commands.run(edit state, context, command)
   }
 }
+
+// ## Reading replies
+
+// Returns the value of the first key=value with this key, in a line or a whole reply.
+pub fn field(text: Str, key: Str) -> Text {
+  word = text.words().first_where(word => word.starts_with("{key}=")) else panic("no {key}")
+  word[key.size + 1..]
+}
+
+// Returns the name, number or time that follows a line's kind.
+pub fn subject(line: Str) -> Text { line.words().list()[1] }

@@ -4,6 +4,7 @@ import tasks
 import server/scenarios {
   checkpoint, close, power_loss, send_sigterm, set_disk_fault, start, write_bytes,
 }
+import ./helpers { field, subject }
 
 with scenarios
 
@@ -37,6 +38,9 @@ fn log_in(name: Str) {
 fn send(connection: Str, request: Str) -> Text {
   write_bytes(connection, "{request}\n", 10s).bytes().utf8_lossy().trim_end()
 }
+
+// Returns the visit's time, as the server writes it.
+fn plan_visit(when: Str) -> Text { subject(send("ann", "VISIT {when}").lines()[1]) }
 
 test "a submitted part survives a power failure" {
   with_server(() => {
@@ -110,7 +114,7 @@ test "every kind of change survives a power failure just after its reply" {
 test "a forecast changes nothing, and a ready assembly keeps its date through a restart" {
   with_server(() => {
     submission = "SUBMIT badge/tag 20x20 pla 30m 1"
-    visit: Text = send("ann", "VISIT +3h").words().list()[3]
+    visit = plan_visit("+3h")
     expect send("prusa", "CALL 220x220 5 3 10m pla").contains("idle")
     for request in [submission, "DUE badge {visit}"] {
       expect send("ann", request).starts_with("OK")
@@ -138,19 +142,18 @@ test "a forecast changes nothing, and a ready assembly keeps its date through a 
 test "a visit at a bed's stated finish unloads it, before and after a restart" {
   with_server(() => {
     expect send("ann", "SUBMIT arm/beam 210x40 pla 1h 1").starts_with("OK")
-    next_day: Text = send("ann", "VISIT +24h").words().list()[3]
+    next_day = plan_visit("+24h")
     scenarios.wait(each(0ms, 450ms))
-    bed = send("prusa", "CALL 220x220 5 3 10m pla")
-    finish: Text = bed.words().list()[7].trim_prefix("finish=")
+    finish = field(send("prusa", "CALL 220x220 5 3 10m pla"), "finish")
     for request in ["VISIT {finish}", "SUBMIT hook/tip 20x20 pla 1h 1"] {
       expect send("ann", request).starts_with("OK")
     }
 
-    due: Text = send("ann", "DUE arm +2h").words().list()[9]
+    due = field(send("ann", "DUE arm +2h"), "due")
     for _ in 0..2 {
       expect send("ann", "FORECAST") == """
         OK 2
-        forecast arm expected={finish} left=0 {due} on-time=yes
+        forecast arm expected={finish} left=0 due={due} on-time=yes
         forecast hook expected={next_day} left=0
         """
       expect send("ann", "STUCK") == "OK 0"

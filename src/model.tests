@@ -2,7 +2,7 @@
 // spec. The model sees only the protocol's text, and shares no code with the server.
 import random
 import time
-import ./helpers { printer, Spool, student }
+import ./helpers { field, printer, Spool, student, subject }
 import ./parts { Name }
 
 // Each printer's plate and warm-up.
@@ -40,14 +40,6 @@ type Model {
   designs: Set<Int> = Set(),
   beds: List<Int> = [],
 }
-
-fn field(line: Str, key: Str) -> Text {
-  word = line.words().first_where(word => word.starts_with("{key}=")) else panic("no {key}")
-  word[key.size + 1..]
-}
-
-// Returns the name that follows a line's kind.
-fn subject(line: Str) -> Text { line.words().list()[1] }
 
 fn number(text: Str) -> Int { text.to_int() else panic("{text} isn't a number") }
 

@@ -1,7 +1,7 @@
 import random
 import ./beds { Setup }
 import ./geometry { Footprint, Plate }
-import ./helpers { printer, Spool, spool_after }
+import ./helpers { field, printer, Spool, spool_after }
 import ./packing { Layout }
 
 // Returns the names of the pieces that go on a 100 mm square plate, which takes 10 minutes to warm
@@ -80,10 +80,9 @@ test "a bed has at most 500 pieces" { expect plan(100h, ["arm/bead 1x1 pla 1m 10
 
 // Returns the name, place and size of each piece that a 250x210 plate gets.
 fn call_wide_printer(edit spool: Spool) -> List<Text> {
-  spool.send_as(printer("prusa"), "CALL 250x210 5 3 10m pla").lines()[2..].map(line => {
-    words = line.words().list()
-    "{words[2]} {words[4]} {words[5]}"
-  })
+  reply = spool.send_as(printer("prusa"), "CALL 250x210 5 3 10m pla")
+  reply.lines()[2..]
+    .map(line => ["part", "at", "size"].map(key => "{key}={field(line, key)}").join(" "))
 }
 
 fn eight_plates() -> Spool {
@@ -367,7 +366,7 @@ fn compare_beds(seed: u64, has_dates: Bool) {
     minutes = 10 * (1 + rng.below(24))
     spool.run(["VISIT +{5 + minutes}m"])
     reply = spool.send_as(printer("printer-{round}"), "CALL 100x{plate_depth} 0 0 5m pla")
-    names = reply.lines()[2..].map(line => "{line.words().list()[2].trim_prefix("part=")}")
+    names = reply.lines()[2..].map(line => field(line, "part"))
     expect names.sorted() == plain_plan(strips.values(), due_years, minutes).sorted()
 
     if not names.is_empty() { beds += 1 }

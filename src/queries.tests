@@ -1,4 +1,4 @@
-import ./helpers { Spool, spool_after }
+import ./helpers { field, Spool, spool_after, subject }
 
 test "parts are listed by assembly, even if one assembly's name begins with another's" {
   var spool = spool_after([
@@ -44,10 +44,7 @@ test "printers are listed as they last called in, with any bed that's still on t
 
 // Returns each stuck part's name and reason.
 fn stuck(edit spool: Spool) -> List<Text> {
-  spool.send("STUCK").lines()[1..].map(line => {
-    words = line.words().list()
-    "{words[1]} {words[words.size - 1]}"
-  })
+  spool.list("STUCK").map(line => "{subject(line)} reason={field(line, "reason")}")
 }
 
 test "STUCK says what stands in each part's way, until it's dealt with" {

@@ -1,5 +1,5 @@
 // How a time in a request is read.
-import ./helpers { Spool, spool_after }
+import ./helpers { Spool, spool_after, subject }
 
 // Returns the time of day after this many half hours.
 fn half_hour(count: Int) -> Text { "{(count / 2).zero_pad(2)}:{(count % 2 * 30).zero_pad(2)}" }
@@ -63,7 +63,7 @@ test "a visit's time can always be sent back as it's listed" {
   day = each("2027-01-10", "2027-03-14", "2027-07-01", "2027-11-07")
   spool.run(["VISIT {day}T{half_hour(each(0..48))}Z"])
   listed = spool.list("VISITS")[0]
-  expect spool.send("CANCEL {listed.words().list()[1]}") == "OK 0"
+  expect spool.send("CANCEL {subject(listed)}") == "OK 0"
 }
 
 test "a visit can be given in another zone's time, unless its offset has a minus sign" {

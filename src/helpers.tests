@@ -25,9 +25,11 @@ pub data Spool {
 pub fn printer(name: Name) -> Caller { Caller { role: :printer, name } }
 pub fn student(name: Name) -> Caller { Caller { role: :student, name } }
 
-// Calls in from a printer with a 220 mm square plate, which takes 10 minutes to warm up.
+// The call of a printer with a 220 mm square plate, which takes 10 minutes to warm up.
+pub fn usual_call(material: Str = "pla") -> Text { "CALL 220x220 5 3 10m {material}" }
+
 pub fn Spool.call(edit self, name: Name, material: Str = "pla") -> Text {
-  @send_as(printer(name), "CALL 220x220 5 3 10m {material}")
+  @send_as(printer(name), usual_call(material))
 }
 
 // Sends a request from the student Ann, and returns the reply.

@@ -4,7 +4,7 @@ import tasks
 import server/scenarios {
   checkpoint, close, power_loss, send_sigterm, set_disk_fault, start, write_bytes,
 }
-import ./helpers { field, subject }
+import ./helpers { field, subject, usual_call }
 
 with scenarios
 
@@ -37,6 +37,11 @@ fn log_in(name: Str) {
 // there wasn't one.
 fn send(connection: Str, request: Str) -> Text {
   write_bytes(connection, "{request}\n", 10s).bytes().utf8_lossy().trim_end()
+}
+
+// Sends requests that have to succeed.
+fn run(connection: Str, requests: [Str]) {
+  for request in requests { expect send(connection, request).starts_with("OK") }
 }
 
 // Returns the visit's time, as the server writes it.
@@ -80,7 +85,7 @@ test "every kind of change survives a power failure just after its reply" {
       ("ann", "SUBMIT lift/drum 40x30 tpu 1h 1"),
       ("prusa", "CALL 180x180 5 3 10m tpu"),  // It stays idle, but its setup is saved.
       ("ann", "VISIT 2030-01-01T09:00Z"),
-      ("prusa", "CALL 220x220 5 3 10m pla"),
+      ("prusa", usual_call()),
       ("ann", "DUE arm +5h"),
       ("ann", "DUE lift +6h"),
       ("ann", "DUE arm none"),
@@ -91,7 +96,7 @@ test "every kind of change survives a power failure just after its reply" {
       ("ann", "ORDER arm/claw 4"),
       ("ann", "REVISE arm/claw 41x30 pla 1h"),
       ("ann", "FAILED 1 rest"),
-      ("prusa", "CALL 220x220 5 3 10m pla"),
+      ("prusa", usual_call()),
       ("ann", "CANCEL 2030-01-01T09:00Z"),
       ("ann", "REMOVE lift/drum"),
       ("ann", "RETIRE arm"),
@@ -115,26 +120,20 @@ test "a forecast changes nothing, and a ready assembly keeps its date through a 
   with_server(() => {
     submission = "SUBMIT badge/tag 20x20 pla 30m 1"
     visit = plan_visit("+3h")
-    expect send("prusa", "CALL 220x220 5 3 10m pla").contains("idle")
-    for request in [submission, "DUE badge {visit}"] {
-      expect send("ann", request).starts_with("OK")
-    }
-
+    expect send("prusa", usual_call()).contains("idle")
+    run("ann", [submission, "DUE badge {visit}"])
     before = listings()
     expect send("ann", "FORECAST")
       == "OK 1\nforecast badge expected={visit} left=0 due={visit} on-time=yes"
     expect listings() == before
-    expect send("prusa", "CALL 220x220 5 3 10m pla").starts_with("OK 2\nbed 1 ")
+    expect send("prusa", usual_call()).starts_with("OK 2\nbed 1 ")
     expect send("ann", "GOOD 1 rest").starts_with("OK")
 
     lose_power_and_log_in()
     expect send("ann", "READY").ends_with("due={visit}")
     expect send("ann", "FORECAST")
       == "OK 1\nforecast badge expected=now left=0 due={visit} on-time=yes"
-    for request in ["REMOVE badge/tag", submission] {
-      expect send("ann", request).starts_with("OK")
-    }
-
+    run("ann", ["REMOVE badge/tag", submission])
     expect send("ann", "ASSEMBLIES").ends_with("waiting=1")
   })
 }
@@ -144,11 +143,8 @@ test "a visit at a bed's stated finish unloads it, before and after a restart" {
     expect send("ann", "SUBMIT arm/beam 210x40 pla 1h 1").starts_with("OK")
     next_day = plan_visit("+24h")
     scenarios.wait(each(0ms, 450ms))
-    finish = field(send("prusa", "CALL 220x220 5 3 10m pla"), "finish")
-    for request in ["VISIT {finish}", "SUBMIT hook/tip 20x20 pla 1h 1"] {
-      expect send("ann", request).starts_with("OK")
-    }
-
+    finish = field(send("prusa", usual_call()), "finish")
+    run("ann", ["VISIT {finish}", "SUBMIT hook/tip 20x20 pla 1h 1"])
     due = field(send("ann", "DUE arm +2h"), "due")
     for _ in 0..2 {
       expect send("ann", "FORECAST") == """
@@ -164,20 +160,17 @@ test "a visit at a bed's stated finish unloads it, before and after a restart" {
 
 test "a moved part keeps its good copies through a restart" {
   with_server(() => {
-    for (name, request) in [
-      ("prusa", "CALL 220x220 5 3 10m pla"),
-      ("ann", "SUBMIT drive/gear 20x20 pla 1h 4"),
-      ("ann", "SUBMIT drvie/hub 20x20 pla 30m 1"),
-      ("ann", "SUBMIT hook/tip 20x20 pla 1h 1"),
-      ("ann", "VISIT +3h"),
-      ("ann", "VISIT +6h"),
-      ("ann", "VISIT +9h"),
-      ("prusa", "CALL 220x220 5 3 10m pla"),
-      ("ann", "GOOD 1 rest"),
-      ("ann", "MOVE drvie/hub drive/hub"),
-    ] {
-      expect send(name, request).starts_with("OK")
-    }
+    run("prusa", [usual_call()])
+    run("ann", [
+      "SUBMIT drive/gear 20x20 pla 1h 4",
+      "SUBMIT drvie/hub 20x20 pla 30m 1",
+      "SUBMIT hook/tip 20x20 pla 1h 1",
+      "VISIT +3h",
+      "VISIT +6h",
+      "VISIT +9h",
+    ])
+    run("prusa", [usual_call()])
+    run("ann", ["GOOD 1 rest", "MOVE drvie/hub drive/hub"])
 
     lose_power_and_log_in()
     hook = "assembly hook ready=yes ordered=1 good=1 printing=0 waiting=0"
@@ -369,14 +362,9 @@ test "the server doesn't start with a shared token or a name that it can't print
 
 test "STUCK doesn't count on a printer that the club has removed" {
   with_server(() => {
-    for (name, request) in [
-      ("prusa", "CALL 220x220 5 3 10m pla"),
-      ("voron", "CALL 350x350 5 3 10m pla"),
-      ("ann", "SUBMIT arm/beam 300x20 pla 1h 1"),
-      ("ann", "VISIT +9h"),
-    ] {
-      expect send(name, request).starts_with("OK")
-    }
+    run("prusa", [usual_call()])
+    run("voron", ["CALL 350x350 5 3 10m pla"])
+    run("ann", ["SUBMIT arm/beam 300x20 pla 1h 1", "VISIT +9h"])
 
     expect send("ann", "STUCK") == "OK 0"
 
@@ -391,12 +379,8 @@ test "STUCK doesn't count on a printer that the club has removed" {
 
 test "printers that call at once never share a copy" {
   with_server(() => {
-    for request in ["SUBMIT arm/plate 200x200 pla 1h 2", "VISIT +9h"] {
-      expect send("ann", request).starts_with("OK")
-    }
-
-    replies =
-      simulate(only: [], () => tasks.map(printers, name => send(name, "CALL 220x220 5 3 10m pla")))
+    run("ann", ["SUBMIT arm/plate 200x200 pla 1h 2", "VISIT +9h"])
+    replies = simulate(only: [], () => tasks.map(printers, name => send(name, usual_call())))
     expect replies.count(reply => reply.starts_with("OK 2\nbed")) == 2
     expect replies.count(reply => reply.contains("reason=nothing-fits")) == 1
     expect send("ann", "PARTS arm").ends_with("ordered=2 good=0 printing=2 waiting=0")
@@ -405,11 +389,8 @@ test "printers that call at once never share a copy" {
 
 // Leaves two claws printing on bed 1.
 fn start_two_claws() {
-  for request in ["SUBMIT arm/claw 40x30 pla 1h 2", "VISIT +9h"] {
-    expect send("ann", request).starts_with("OK")
-  }
-
-  expect send("prusa", "CALL 220x220 5 3 10m pla").starts_with("OK 3\nbed 1")
+  run("ann", ["SUBMIT arm/claw 40x30 pla 1h 2", "VISIT +9h"])
+  expect send("prusa", usual_call()).starts_with("OK 3\nbed 1")
 }
 
 test "when students disagree about a piece at once, one verdict counts" {
@@ -443,7 +424,7 @@ test "a revision that races a verdict and a call leaves no old copy counted" {
       () => tasks.all(
         () => send("ann", "REVISE arm/claw 50x30 pla 1h"),
         () => send("bo", "GOOD 1 rest"),
-        () => send("ender", "CALL 220x220 5 3 10m pla"),
+        () => send("ender", usual_call()),
       ),
     )
 
@@ -493,7 +474,7 @@ test "a forecast that races a failure and a call sees each change whole or not a
       () => tasks.all(
         () => send("ann", "FORECAST"),
         () => send("bo", "FAILED 1 rest"),
-        () => send("prusa", "CALL 220x220 5 3 10m pla"),
+        () => send("prusa", usual_call()),
       ),
     )
 
@@ -510,12 +491,9 @@ fn wait_for_earlier_changes(connection: Str) {
 
 test "a bed is saved whole if its printer is cut off, and isn't shown until it's on disk" {
   with_server(() => {
-    for request in ["SUBMIT arm/claw 40x30 pla 1h 2", "VISIT +9h"] {
-      expect send("ann", request).starts_with("OK")
-    }
-
+    run("ann", ["SUBMIT arm/claw 40x30 pla 1h 2", "VISIT +9h"])
     set_disk_fault(:slow(2s))
-    expect write_bytes("prusa", "CALL 220x220 5 3 10m pla\n", 500ms).bytes().is_empty()
+    expect write_bytes("prusa", "{usual_call()}\n", 500ms).bytes().is_empty()
     close("prusa")
     expect send("ann", "BED prusa").starts_with("ERR missing")
     expect send("ann", "PARTS arm").ends_with("printing=0 waiting=2")
@@ -532,11 +510,8 @@ test "a bed is saved whole if its printer is cut off, and isn't shown until it's
 
 test "whatever fails, a bed is saved whole or not at all, and one that was sent is kept" {
   with_server(() => {
-    for request in ["SUBMIT arm/claw 40x30 pla 1h 2", "VISIT +9h"] {
-      expect send("ann", request).starts_with("OK")
-    }
-
-    reply = simulate(() => send("prusa", "CALL 220x220 5 3 10m pla"))
+    run("ann", ["SUBMIT arm/claw 40x30 pla 1h 2", "VISIT +9h"])
+    reply = simulate(() => send("prusa", usual_call()))
 
     expect send("later", "LOGIN student {token_of("bo")}").starts_with("OK")
     if not reply.starts_with("OK") and not reply.starts_with("ERR unsaved") {

@@ -1,4 +1,4 @@
-import ./helpers { printer, Spool, spool_after, student }
+import ./helpers { field, printer, Spool, spool_after, student }
 
 // ## Visits
 
@@ -44,6 +44,20 @@ test "a printer is given a bed for the next visit, and can ask for it again" {
 
   expect spool.send_as(printer("ender"), "CALL 180x40 5 3 0m pla")
     .ends_with("\npiece 1 part=arm/claw design=2 at=5,5 size=167x30 turned=yes state=printing")
+}
+
+test "a bed stays as it was given out, after its visit is canceled and its printer changes" {
+  var spool = spool_after(["SUBMIT arm/claw 40x30 pla 45m 2", "VISIT +3h"])
+  bed = spool.call("prusa")
+  expect bed.starts_with("OK 3\nbed 1 printer=prusa material=pla ")
+
+  spool.run(["CANCEL {field(bed, "unload")}"])
+  expect spool.send_as(printer("prusa"), "CALL 180x180 2 1 5m tpu")
+    == "OK 1\nidle prusa reason=not-unloaded bed=1"
+  expect spool.send("BED prusa") == bed
+  expect spool.list("PRINTERS")
+    == ["printer prusa size=180x180 margin=2 gap=1 warm-up=5m material=tpu bed=1"]
+  expect spool.list("FORECAST") == ["forecast arm expected=none left=2"]
 }
 
 test "a call that comes partway through a second has only the rest of it" {
@@ -175,6 +189,17 @@ test "a good copy that breaks is queued again, and its old verdict doesn't bring
   expect spool.send("SCRAP arm/claw 1").ends_with("ordered=2 good=1 printing=0 waiting=1")
   spool.run(["GOOD 1 1 2 3"])
   expect spool.send("READY") == "OK 0"
+}
+
+test "SCRAP and REVISE act each time that they're sent" {
+  var spool = spool_after(["SUBMIT arm/claw 40x30 pla 45m 2", "VISIT +3h"])
+  _ = spool.call("prusa")
+  spool.run(["GOOD 1 rest", "SCRAP arm/claw 1"])
+  expect spool.send("SCRAP arm/claw 1").ends_with("ordered=2 good=0 printing=0 waiting=2")
+  expect spool.send("SCRAP arm/claw 1") == "ERR fewer good copies only come to 0"
+  for design in ["2", "3"] {
+    expect field(spool.send("REVISE arm/claw 40x30 pla 45m"), "design") == design
+  }
 }
 
 test "the pieces of a removed part don't count toward a new one of the same name" {

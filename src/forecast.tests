@@ -1,4 +1,4 @@
-import ./helpers { club_after, printer, Spool, spool_after, student, v1, v2, v3 }
+import ./helpers { club_after, field, printer, Spool, spool_after, student, v1, v2, v3 }
 
 const in_seven_hours = "2027-01-08T22:00:00-05:00"
 
@@ -148,6 +148,19 @@ test "printers call in order of name, whichever called first" {
   _ = spool.send_as(small, "CALL 100x100 5 3 10m pla")
   spool.run(["VISIT +3h"])
   expect spool.list("FORECAST")[0] == "forecast arm expected={beam}"
+}
+
+test "a large printer can take the part that a small one could have printed, and cost a visit" {
+  var spool = spool_after([
+    "SUBMIT arm/base 300x300 pla 2h 1",
+    "SUBMIT arm/claw 40x40 pla 150m 1",
+    "VISIT +3h",
+    "VISIT +27h",
+  ])
+  bed = spool.send_as(printer("ender"), "CALL 350x350 5 3 10m pla")
+  expect bed.starts_with("OK 2\nbed 1 ") and field(bed, "part") == "arm/claw"
+  expect field(spool.call("prusa"), "reason") == "nothing-fits"
+  expect spool.list("FORECAST") == ["forecast arm expected=2027-01-09T18:00:00-05:00 left=0"]
 }
 
 test "an empty spool has an empty forecast" {

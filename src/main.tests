@@ -15,17 +15,17 @@ fn token_of(name: Str) -> Text { "Made-Up-Token-For-{name}" }
 fn token_list(names: [Text]) -> Text { names.map(name => "{name}:{token_of(name)}").join(",") }
 
 // Starts the server. Each student and printer is logged in, on a connection with its own name.
-fn with_server(scenario: fn()) {
-  student_setting = "STUDENTS={token_list(students)}"
-  printer_setting = "PRINTERS={token_list(printers)}"
-  scenarios.run(
-    main,
-    settings: ["--listen", "127.0.0.1:8090", student_setting, printer_setting],
-    () => {
-      for name in students + printers { log_in(name) }
-      scenario()
-    },
-  )
+fn with_server(scenario: fn(), other_settings: List<Text> = []) {
+  settings: List<Text> = [
+    "--listen",
+    "127.0.0.1:8090",
+    "STUDENTS={token_list(students)}",
+    "PRINTERS={token_list(printers)}",
+  ]
+  scenarios.run(main, settings: settings + other_settings, () => {
+    for name in students + printers { log_in(name) }
+    scenario()
+  })
 }
 
 fn log_in(name: Str) {
@@ -360,20 +360,40 @@ test "the server doesn't start with a shared token or a name that it can't print
   })
 }
 
+fn restart_with_only_prusa() {
+  send_sigterm()
+  start(["PRINTERS={token_list(["prusa"])}"])
+  close("ann")
+  log_in("ann")
+}
+
 test "STUCK doesn't count on a printer that the club has removed" {
   with_server(() => {
     run("prusa", [usual_call()])
     run("voron", ["CALL 350x350 5 3 10m pla"])
     run("ann", ["SUBMIT arm/beam 300x20 pla 1h 1", "VISIT +9h"])
-
     expect send("ann", "STUCK") == "OK 0"
 
-    send_sigterm()
-    start(["PRINTERS={token_list(["prusa"])}"])
-    close("ann")
-    log_in("ann")
+    restart_with_only_prusa()
     expect send("ann", "STUCK").ends_with("reason=too-big")
     expect send("stranger", "LOGIN printer {token_of("voron")}").starts_with("ERR login")
+  })
+}
+
+test "a removed printer's bed can still be found and acknowledged" {
+  with_server(other_settings: ["TZ=EST5EDT,M3.2.0,M11.1.0"], () => {
+    run("ann", ["SUBMIT arm/claw 40x30 pla 45m 2", "VISIT +3h"])
+    bed = send("voron", usual_call())
+    expect bed.starts_with("OK 3\nbed 1 ")
+
+    restart_with_only_prusa()
+    expect send("ann", "PRINTERS")
+      == "OK 1\nprinter voron size=220x220 margin=5 gap=3 warm-up=10m material=pla bed=1"
+    expect send("ann", "BED voron") == bed
+    expect send("ann", "STUCK") == "OK 0"
+    run("ann", ["GOOD 1 rest"])
+    expect send("ann", "READY")
+      == "OK 1\nassembly arm ready=yes ordered=2 good=2 printing=0 waiting=0"
   })
 }
 

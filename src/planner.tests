@@ -108,6 +108,26 @@ test "a dated part's rows leave no room for an undated one" {
   ]
 }
 
+test "a later part goes in the strip that the rows leave, and isn't printed again with them" {
+  var spool = spool_after([
+    "SUBMIT drive/plate 115x95 pla 1h 8",
+    "SUBMIT drive/shim 100x4 pla 10m 1",
+    "VISIT +24h",
+  ])
+  plates: List<Text> = [
+    "part=drive/plate at=5,5 size=115x95",
+    "part=drive/plate at=123,5 size=115x95",
+    "part=drive/plate at=5,103 size=115x95",
+    "part=drive/plate at=123,103 size=115x95",
+  ]
+  expect call_wide_printer(edit spool) == plates + ["part=drive/shim at=241,5 size=4x100"]
+
+  spool.run(["FAILED 1 2"])
+  expect spool.send("GOOD 1 rest")
+    .ends_with("\nassembly drive ready=no ordered=9 good=4 printing=0 waiting=5")
+  expect call_wide_printer(edit spool) == plates
+}
+
 test "a large order gets three rows of three" {
   var spool = spool_after(["SUBMIT a/b 75x60 pla 10m 20", "VISIT +24h"])
   expect call_wide_printer(edit spool).size >= 9

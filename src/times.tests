@@ -87,6 +87,12 @@ test "a range or a slip isn't taken for a time with an offset" {
   expect spool.send("ASSEMBLIES").ends_with("waiting=1")
 }
 
+test "a slip is taken for a time only when it ends in the server's own offset" {
+  var spool = spool_after([])
+  expect spool.send("VISIT 2030-01-09T18-05") == "OK 1\nvisit 2030-01-09T18:00:00-05:00 student=ann"
+  expect spool.send("VISIT 2030-07-09T18-05").starts_with("ERR bad")
+}
+
 test "a time can have the server's own offset, a Z or a plus sign" {
   var spool = spool_after([])
   time = each("15:30-05:00", "20:30Z", "21:30+01:00", "20:30+00:00", "20:30Z[Etc/GMT-0]")

@@ -592,3 +592,11 @@ test "while the disk is full, changes are refused and reads go on" {
     expect send("ann", "GOOD 1 rest").ends_with("ready=yes ordered=2 good=2 printing=0 waiting=0")
   })
 }
+
+test "a change whose sync fails is told that it may have been saved" {
+  with_server(() => {
+    set_disk_fault(:error)
+    expect write_bytes("ann", "VISIT +3h\n", 10s).bytes()
+      == "ERR unsure the change may have been saved, so look before you send it again\n"
+  })
+}

@@ -27,29 +27,31 @@ pub fn handle_connection(edit connection: listener.Connection, roster: Roster, l
   // The client may be speaking another protocol, so nothing that follows a bad first line is read.
   greeting = next_line(edit connection)
   caller = roster.log_in(connection.socket, greeting)
-    else return connection.send("ERR login begin with LOGIN, student or printer, and your token\n")
-  connection.send("OK 1\n{caller.role.name} {caller.name}\n")
+    else return send_reply(edit connection, Rejection.login.reply())
+  send_reply(edit connection, replies.ok(["{caller.role.name} {caller.name}"]))
 
   loop {
     line = next_line(edit connection)
     reply = replies.ok(respond(caller, roster, local, line)) catch e {
       match e {
         Rejection(reason) => reason.reply()
-        error.Error(failure) => report_unsaved(failure)
+        error.Error(failure) => report_unsaved(failure).reply()
         listener.EndReason(reason) => fail reason
       }
     }
 
-    connection.send("{reply}\n")
+    send_reply(edit connection, reply)
   }
 }
+
+fn send_reply(edit connection: listener.Connection, reply: Str) { connection.send("{reply}\n") }
 
 fn next_line(edit connection: listener.Connection) -> Text {
   connection.mark_idle()  // A shutdown doesn't wait for a connection that is between requests.
   line = connection.read_line(max_line_size) catch :closed {
     // What's left may have been cut off, so it's refused and not run.
     if connection.buffered_size() > 0 {
-      connection.send("ERR unfinished a line has to end with a newline\n")
+      send_reply(edit connection, Rejection.unfinished.reply())
       connection.mark_idle()  // Otherwise failing would reset the connection, and lose the reply.
     }
 
@@ -83,17 +85,18 @@ fn compute_forecast(context: Context) -> List<Text> {
   lines else fail Rejection.large
 }
 
-// Logs why a change failed, and returns the reply.
-fn report_unsaved(failure: error.Error) -> Text {
+// Logs why a change failed, and returns what to tell the client.
+fn report_unsaved(failure: error.Error) -> Rejection {
   Log.line("can't save a change: {failure}")
-  if failure.had_no_effect() { return "ERR unsaved nothing was changed" }
-  "ERR unsure the change may have been saved, so look before you send it again"
+  if failure.had_no_effect() { :unsaved } else { :unsure }
 }
 
 pub fn send_goodbye(socket: net.Conn, reason: listener.EndReason) {
-  match reason {
-    :full => _ = Net.write(socket, "ERR crowded the server has too many connections\n")
-    :too_long => _ = Net.write(socket, "ERR long a line may have {max_line_size} bytes\n")
-    :draining | :idle | :stopped(_) | :closed | :aborted => {}
+  rejection: Rejection = match reason {
+    :full => :crowded
+    :too_long => :long(max_line_size)
+    :draining | :idle | :stopped(_) | :closed | :aborted => return
   }
+
+  _ = Net.write(socket, "{rejection.reply()}\n")
 }

@@ -1,6 +1,9 @@
 // The saved data, and the changes that can be made to it. A change that fails is discarded whole,
 // so a method doesn't have to undo its earlier edits.
-part balance, bookkeeping
+part state/parts        // SUBMIT, REVISE, ORDER, SCRAP and REMOVE
+part state/moves        // MOVE
+part state/bookkeeping  // The rules that every change has to keep
+part state/balance      // The proof that the parts' counts agree with the beds
 
 import server/saved_state
 import server/store
@@ -46,166 +49,6 @@ pub State is store.Tables
 pub const database = saved_state.Database<State>.new()
 
 pub fn State.new() -> State { State {} }
-
-// ## Parts
-
-pub fn State.submit(edit self, name: PartName, design: Design, copies: Copies) -> Part {
-  if @parts.has(key_of(name)) { fail Rejection.exists }
-  if @parts.size() >= max_parts { fail Rejection.full }
-  part = Part(@new_design_id(), design, copies)
-  @parts.insert(key_of(name), part)
-  part
-}
-
-// Supersedes a part's design, so all of its copies have to be printed again.
-pub fn State.revise(edit self, name: PartName, design: Design) -> Part {
-  claim if succeeds {
-    @parts.differs_only_at(old @parts, key_of(name)) and @designs_made == Int(result.design_id)
-  }
-
-  claim if succeeds {
-    @parts.row(key_of(name)) == result and @has_revised(old self, name, design)
-  }
-
-  ordered = @part(name).ordered
-  part = Part(@new_design_id(), design, ordered)
-  @parts.put(key_of(name), part)
-  part
-}
-
-// Whether the part has this design under a new number, and its whole order is waiting.
-pub spec fn State.has_revised(self, earlier: State, name: PartName, design: Design) -> Bool {
-  @parts.row(key_of(name)) is some(part)
-    and Int(part.design_id) > earlier.designs_made
-    and part.design == design
-    and part.waiting == part.ordered
-    and part.ordered == earlier.parts.row(key_of(name))?.ordered
-}
-
-pub fn State.reorder(edit self, name: PartName, copies: Copies) -> Part {
-  var part = @part(name)
-  part.reorder(copies)
-  @parts.put(key_of(name), part)
-  part
-}
-
-pub fn State.scrap(edit self, name: PartName, copies: Copies) -> Part {
-  var part = @part(name)
-  part.scrap(copies)
-  @parts.put(key_of(name), part)
-  part
-}
-
-// Pieces of it that are on a bed stay there, as superseded ones.
-pub fn State.remove_part(edit self, name: PartName) {
-  if not @parts.has(key_of(name)) { fail Rejection.missing("part") }
-  @parts.remove(key_of(name))
-  if not @has_assembly(name.assembly) { @dues.remove(name.assembly) }
-}
-
-// Its current design's pieces take the new name too, so that their verdicts still reach it.
-pub fn State.move_part(edit self, from: PartName, to: PartName) -> Part {
-  claim succeeds == (old self).can_move(from, to)
-  claim if fails { identical(self, old self) }
-  claim if succeeds {
-    @has_moved(old self, from, to) and @parts.row(key_of(to)) == result
-  }
-
-  claim if succeeds and (old self).is_balanced() { @is_balanced() } by {
-    move_keeps_balance(old self, self, from, to)
-  }
-
-  // Nothing has to be printed again: no good copy is lost, and no piece stops counting.
-  claim every key: PartKey {
-    if (old @parts).row(key) is some(was) {
-      any now: PartKey { @parts.row(now) == was }
-    }
-  }
-
-  claim every printer: Name {
-    if (old @beds).row(printer) is some(was) {
-      @beds.row(printer) is some(bed)
-        and bed.is_same_run(was)
-        and every index, piece in was.pieces {
-          if @is_superseded(bed.pieces[index]) { (old self).is_superseded(piece) }
-        }
-    }
-  }
-
-  part = @part(from)
-  if @parts.has(key_of(to)) { fail Rejection.exists }
-
-  // In this order, an assembly keeps its date when its only part is renamed. The table's limit
-  // applies only at the end of a change.
-  @parts.insert(key_of(to), part)
-  @remove_part(from)
-  rename_pieces(edit @beds, part.design_id, from, to)
-  part
-}
-
-pub spec fn State.can_move(self, from: PartName, to: PartName) -> Bool {
-  @parts.row(key_of(from)) is not none and @parts.row(key_of(to)) is none
-}
-
-// Whether the part is just as it was but has the new name, as do its pieces, and no other part or
-// piece changed. A date is lost only if the part left its assembly empty.
-pub spec fn State.has_moved(self, earlier: State, from: PartName, to: PartName) -> Bool {
-  part = earlier.parts.row(key_of(from)) else return false
-  is_emptied = every key: PartKey { key.0 != from.assembly or @parts.row(key) is none }
-  identical(self, State { ..earlier, parts: @parts, beds: @beds, dues: @dues })
-    and @parts.has_same_origin(earlier.parts)
-    and @parts.row(key_of(to)) == part
-    and @parts.row(key_of(from)) is none
-    and have_renamed(earlier.beds, @beds, part.design_id, from, to)
-    and every key: PartKey {
-      key == key_of(from) or key == key_of(to) or @parts.row(key) == earlier.parts.row(key)
-    }
-    and every name: Name {
-      @saved_due(name)
-        == if name == from.assembly and is_emptied { none } else { earlier.saved_due(name) }
-    }
-}
-
-spec fn have_renamed(
-  before: BedTable,
-  after: BedTable,
-  id: DesignId,
-  from: PartName,
-  to: PartName,
-) -> Bool {
-  after.has_same_origin(before) and every printer: Name {
-    match (before.row(printer), after.row(printer)) {
-      (some(was), some(bed)) => bed.has_renamed(was, id, from, to)
-      (none, none) => true
-      else => false
-    }
-  }
-}
-
-fn rename_pieces(edit latest: BedTable, id: DesignId, from: PartName, to: PartName) {
-  claim have_renamed(old latest, latest, id, from, to)
-
-  for (printer, bed) in latest.all().to_list() {
-    if bed.pieces.any(piece => piece.is_of(from, id)) {
-      _ = latest.update(printer, saved => saved.rename_pieces(id, from, to))
-    }
-  }
-}
-
-pub fn State.part_count(self) -> Int { @parts.size() }
-
-fn State.part(self, name: PartName) -> Part {
-  @parts.get(key_of(name)) else fail Rejection.missing("part")
-}
-
-pub fn State.is_superseded(self, piece: Piece) -> Bool {
-  @parts.get(key_of(piece.name))?.design_id != piece.design_id
-}
-
-fn State.new_design_id(edit self) -> DesignId {
-  @designs_made += 1
-  DesignId(@designs_made)
-}
 
 // ## Assemblies
 

@@ -2,6 +2,9 @@
 // so a method doesn't have to undo its earlier edits.
 part state/parts        // SUBMIT, REVISE, ORDER, SCRAP and REMOVE
 part state/moves        // MOVE
+part state/assemblies   // Gathering parts into assemblies, READY and RETIRE
+part state/dates        // DUE
+part state/visits       // VISIT and CANCEL
 part state/bookkeeping  // The rules that every change has to keep
 part state/balance      // The proof that the parts' counts agree with the beds
 
@@ -49,142 +52,6 @@ pub State is store.Tables
 pub const database = saved_state.Database<State>.new()
 
 pub fn State.new() -> State { State {} }
-
-// ## Assemblies
-
-// Whether the assembly holds every part that's saved under its name, as it is now, and no others,
-// and has its saved date.
-spec fn State.is_whole(self, assembly: Assembly) -> Bool {
-  not assembly.members.is_empty()
-    and assembly.due == @saved_due(assembly.name)
-    and every member in assembly.members {
-      member.name.assembly == assembly.name and @parts.row(key_of(member.name)) == member.part
-    }
-    and every key: PartKey {
-      if key.0 == assembly.name and @parts.row(key) is not none {
-        any member in assembly.members { key_of(member.name) == key }
-      }
-    }
-}
-
-// Whether some parts are saved under this name, and every copy of each is good.
-spec fn State.is_finished(self, name: Name) -> Bool {
-  (any key: PartKey { key.0 == name and @parts.row(key) is not none }) and every key: PartKey {
-    if key.0 == name and @parts.row(key) is some(part) { part.good == part.ordered }
-  }
-}
-
-pub fn State.assembly(self, name: Name) -> Assembly {
-  claim succeeds == any key: PartKey { key.0 == name and @parts.row(key) is not none }
-  claim if succeeds { result.name == name and @is_whole(result) }
-
-  members =
-    @parts.all().under(name).to_list().map(((key, part)) => Member { name: name_of(key), part })
-  if members.is_empty() { fail Rejection.missing("assembly") }
-  Assembly { name, members, due: @due_of(name) }
-}
-
-fn State.has_assembly(self, name: Name) -> Bool {
-  claim result == any key: PartKey { key.0 == name and @parts.row(key) is not none }
-
-  not @parts.all().under(name).limit(1).keys().is_empty()
-}
-
-pub spec fn State.saved_due(self, name: Name) -> Moment? { @dues.row(name)?.at }
-
-fn State.due_of(self, name: Name) -> Moment? { @dues.get(name)?.at }
-
-// Sets or replaces an assembly's date, or clears it if `due` is none.
-pub fn State.set_due(edit self, name: Name, due: Moment?, now: Moment) {
-  if not @has_assembly(name) { fail Rejection.missing("assembly") }
-  at = due else return @dues.remove(name)
-  if at <= now { fail Rejection.past("due date") }
-  @dues.put(name, Due { at })
-}
-
-pub fn State.remove_assembly(edit self, name: Name) {
-  claim keeps_designs(old self, self)
-  claim if succeeds and (old self).is_balanced() { @is_balanced() }
-
-  for member in @assembly(name).members { @remove_part(member.name) }
-}
-
-// Returns them in order of their names.
-pub fn State.assemblies(self) -> List<Assembly> {
-  claim every assembly in result { @is_whole(assembly) }
-  claim every assembly in result { assembly.is_ready() == @is_finished(assembly.name) } by {
-    @ready_means_finished(assembly)
-  }
-
-  claim every key: PartKey {
-    if @parts.row(key) is not none {
-      any assembly in result { assembly.name == key.0 }
-    }
-  }
-
-  members = @parts.all().to_list().map(((key, part)) => Member { name: name_of(key), part })
-  prove every key: PartKey {
-    if @parts.row(key) is not none {
-      any member in members { key_of(member.name) == key }
-    }
-  }
-
-  by_assembly(members, name => @due_of(name))
-}
-
-pub fn State.ready_assemblies(self) -> List<Assembly> {
-  claim every name: Name {
-    @is_finished(name) == any assembly in result { assembly.name == name }
-  }
-
-  @assemblies().filter(assembly => assembly.is_ready())
-}
-
-proof fn State.ready_means_finished(self, assembly: Assembly) {
-  require @is_whole(assembly)
-  claim assembly.is_ready() == @is_finished(assembly.name)
-}
-
-// ## Visits
-
-pub fn State.plan_visit(edit self, visit: Visit, now: Moment) {
-  if visit.at <= now { fail Rejection.past("visit") }
-  for key in @visits.all().through(now).keys() { @visits.remove(key) }
-
-  key = (visit.at, visit.student)
-  if @visits.size() >= max_visits and not @visits.has(key) { fail Rejection.full }
-  @visits.put(key, Planned {})
-}
-
-pub fn State.cancel_visit(edit self, visit: Visit) {
-  key = (visit.at, visit.student)
-  if not @visits.has(key) { fail Rejection.missing("visit of yours") }
-  @visits.remove(key)
-}
-
-// Returns them earliest first.
-pub fn State.visits_after(self, now: Moment) -> List<Visit> {
-  @visits.all().after(now).keys().map(((at, student)) => Visit { at, student })
-}
-
-// Returns them earliest first, with visits at the same moment as one.
-pub fn State.visit_times_after(self, now: Moment) -> List<Moment> {
-  var times = @visits_after(now).map(visit => visit.at)
-  times.dedup()
-  times
-}
-
-fn State.next_visit(self, now: Moment) -> Moment? {
-  claim if result is some(next) {
-    next > now and any key: (Moment, Name) { @visits.row(key) is not none and key.0 == next }
-  }
-
-  claim every key: (Moment, Name) {
-    if @visits.row(key) is not none and key.0 > now { result is some(next) and next <= key.0 }
-  }
-
-  @visits.all().after(now).keys().map(key => key.0).min()
-}
 
 // ## Printers
 

@@ -52,7 +52,7 @@ proof fn call_keeps_balance(before: State, after: State, printer: Name, bed: Bed
   }
 
   require have_started(before.parts, after.parts, bed.pieces)
-  require every piece in bed.pieces { before.is_new_copy(piece) }
+  require before.are_new_copies(bed.pieces)
   claim after.is_balanced()
 
   // The bed that's replaced had nothing printing, so the total grows by just the new pieces.

@@ -7,78 +7,19 @@ pub type Assignment = print(Bed) | not_unloaded(BedId) | no_visit | nothing_fits
 pub fn State.call_in(edit self, printer: Name, setup: Setup, now: Moment) -> Assignment {
   claim keeps_designs(old self, self)
   claim if (old self).is_balanced() { @is_balanced() }
-
-  // The bed is for the plate and the material that the printer reported, and for the next visit.
-  claim if result is :print(bed) {
-    bed.setup == setup
-      and bed.start == now
-      and (old self).next_visit(now) == bed.unload
-      and @beds.row(printer) == bed
-  }
-
-  // Each piece is of its part's saved design, so Bed's claims are about what was ordered.
-  claim if result is :print(bed) {
-    every piece in bed.pieces { (old self).is_new_copy(piece) }
-  }
-
-  // One copy goes from waiting to printing for each piece, and no other count changes.
-  claim if result is :print(bed) {
-    have_started(old @parts, @parts, bed.pieces) and @beds.differs_only_at(old @beds, printer)
-  } else {
-    identical(@beds, old @beds) and identical(@parts, old @parts)
-  }
-
-  // A printer is idle only for the reason that it's given, and a copy is left waiting only if the
-  // bed couldn't take it.
-  claim match result {
-    :not_unloaded(id) => (old @beds).row(printer) is some(bed)
-      and bed.id == id
-      and bed.pieces.any(piece => piece.verdict is none)
-    :no_visit => (old self).next_visit(now) is none
-    :nothing_fits(unload) =>
-      (old self).next_visit(now) == unload and @has_none_to_add([], setup, now, unload)
-    :print(bed) => @has_none_to_add(bed.pieces, setup, now, bed.unload)
-  }
-
-  // No copy is left off for the sake of a piece that's due later, or is undated.
-  claim if result is :print(bed) {
-    every key: PartKey {
-      if @parts.row(key) is some(part) and part.waiting > 0 {
-        (old self).is_shut_out(part.design, (old self).saved_due(key.0), bed)
-      }
-    }
-  }
-
-  // Nothing is printed on top of a piece that nobody has acknowledged.
-  claim if (old @beds).row(printer) is some(bed)
-      and bed.pieces.any(piece => piece.verdict is none) {
-    result is :not_unloaded(_) and identical(@beds, old @beds) and identical(@parts, old @parts)
+  claim if result is :print(bed) { @is_bed_for_call(old self, bed, printer, setup, now) }
+  claim if result is :print(bed) { (old self).are_new_copies(bed.pieces) }
+  claim if result is :print(bed) { @has_followed_dates(old self, bed) }
+  claim @has_started_only(old self, printer, result)
+  claim @has_withheld_nothing(old self, result, printer, setup, now)
+  claim if (old self).is_occupied(printer) {
+    result is :not_unloaded(_) and @has_started_nothing(old self)
   }
 
   if @setups.get(printer) != setup { @setups.put(printer, setup) }
   if @occupying_bed(printer) is some(bed) { return :not_unloaded(bed.id) }
   unload = @next_visit(now) else return :no_visit
-
-  var draft = Draft(setup, now, unload)
-  spec empty = draft
-  candidates = @assemblies()
-  planner.fill(edit draft, candidates)
-  prove every key: PartKey {
-    if @parts.row(key) is some(part) {
-      planner.has_its_share(Member { name: name_of(key), part }, draft)
-    }
-  }
-
-  bed = draft.to_bed(BedId(@beds_made + 1)) else return :nothing_fits(unload)
-
-  prove every key: PartKey {
-    if @parts.row(key) is some(part)
-        and not planner.has_every_copy(Member { name: name_of(key), part }, bed.pieces) {
-      @is_shut_out(part.design, @saved_due(key.0), bed)
-    }
-  } by {
-    @turns_follow_dates(key, candidates, empty, draft, bed)
-  }
+  bed = @plan_bed(setup, now, unload) else return :nothing_fits(unload)
 
   start_copies(edit @parts, bed.pieces)
   @beds_made += 1
@@ -88,6 +29,27 @@ pub fn State.call_in(edit self, printer: Name, setup: Setup, now: Moment) -> Ass
   }
 
   :print(bed)
+}
+
+// Returns none if no waiting copy fits.
+fn State.plan_bed(self, setup: Setup, start: Moment, unload: Moment) -> Bed? {
+  claim if result is none { @has_none_to_add([], setup, start, unload) }
+  claim if result is some(bed) {
+    every key: PartKey { @is_fair_to(key, bed) }
+  }
+
+  var draft = Draft(setup, start, unload)
+  spec empty = draft
+  candidates = @assemblies()
+  planner.fill(edit draft, candidates)
+  proof @parts_have_their_shares(candidates, draft)
+
+  bed = try draft.to_bed(BedId(@beds_made + 1))
+  prove every key: PartKey { @is_fair_to(key, bed) } by {
+    @turns_follow_dates(key, candidates, empty, draft, bed)
+  }
+
+  bed
 }
 
 fn start_copies(edit parts: PartTable, pieces: [Piece]) {
@@ -100,6 +62,70 @@ fn start_copies(edit parts: PartTable, pieces: [Piece]) {
 }
 
 // ## The terms that the claims are stated in
+
+// Whether the bed is saved as the printer's, and is for the plate and the material that it
+// reported, and for the next visit.
+spec fn State.is_bed_for_call(
+  self,
+  earlier: State,
+  bed: Bed,
+  printer: Name,
+  setup: Setup,
+  now: Moment,
+) -> Bool {
+  bed.setup == setup
+    and bed.start == now
+    and earlier.next_visit(now) == bed.unload
+    and @beds.row(printer) == bed
+}
+
+// Whether no copy was left off for the sake of a piece that's due later, or is undated.
+spec fn State.has_followed_dates(self, earlier: State, bed: Bed) -> Bool {
+  every key: PartKey {
+    if @parts.row(key) is some(part) and part.waiting > 0 {
+      earlier.is_shut_out(part.design, earlier.saved_due(key.0), bed)
+    }
+  }
+}
+
+// Whether one copy went from waiting to printing for each piece, and no other count or bed changed.
+spec fn State.has_started_only(self, earlier: State, printer: Name, given: Assignment) -> Bool {
+  if given is :print(bed) {
+    have_started(earlier.parts, @parts, bed.pieces) and @beds.differs_only_at(earlier.beds, printer)
+  } else {
+    @has_started_nothing(earlier)
+  }
+}
+
+spec fn State.has_started_nothing(self, earlier: State) -> Bool {
+  identical(@beds, earlier.beds) and identical(@parts, earlier.parts)
+}
+
+// Whether the printer is idle only for the reason that it's given, and a copy is left waiting only
+// if the bed couldn't take it.
+spec fn State.has_withheld_nothing(
+  self,
+  earlier: State,
+  given: Assignment,
+  printer: Name,
+  setup: Setup,
+  now: Moment,
+) -> Bool {
+  match given {
+    :not_unloaded(id) => earlier.beds.row(printer) is some(bed)
+      and bed.id == id
+      and bed.pieces.any(piece => piece.verdict is none)
+    :no_visit => earlier.next_visit(now) is none
+    :nothing_fits(unload) =>
+      earlier.next_visit(now) == unload and @has_none_to_add([], setup, now, unload)
+    :print(bed) => @has_none_to_add(bed.pieces, setup, now, bed.unload)
+  }
+}
+
+// Whether the printer's plate holds a piece that nobody has acknowledged.
+spec fn State.is_occupied(self, printer: Name) -> Bool {
+  @beds.row(printer) is some(bed) and bed.pieces.any(piece => piece.verdict is none)
+}
 
 // Whether any bed that has changed is this printer's, is for this setup, and runs from now until
 // the next visit.
@@ -119,10 +145,13 @@ pub spec fn State.has_answered(
   }
 }
 
-// Whether it's an unacknowledged copy of a saved part's current design.
-spec fn State.is_new_copy(self, piece: Piece) -> Bool {
-  @parts.row(key_of(piece.name)) is some(part)
-    and piece.is_new_copy_of(Member { name: piece.name, part })
+// Whether each is an unacknowledged copy of a saved part's current design, so that Bed's claims are
+// about what was ordered.
+spec fn State.are_new_copies(self, pieces: [Piece]) -> Bool {
+  every piece in pieces {
+    @parts.row(key_of(piece.name)) is some(part)
+      and piece.is_new_copy_of(Member { name: piece.name, part })
+  }
 }
 
 // Whether no waiting copy could join these pieces.
@@ -138,6 +167,13 @@ spec fn State.has_none_to_add(
       not beds.could_join(part.design, pieces, setup, start, unload)
     }
   }
+}
+
+// Whether the bed has all of the part's waiting copies, or the rest were shut out.
+spec fn State.is_fair_to(self, key: PartKey, bed: Bed) -> Bool {
+  part = @parts.row(key) else return true
+  planner.has_every_copy(Member { name: name_of(key), part }, bed.pieces)
+    or @is_shut_out(part.design, @saved_due(key.0), bed)
 }
 
 // Whether a copy already couldn't join the bed, while it only had pieces that are due no later.
@@ -162,6 +198,22 @@ spec fn have_started(before: PartTable, after: PartTable, pieces: [Piece]) -> Bo
 
 // ## Lemmas
 
+// Restates the planner's claim about shares in terms of the saved parts.
+proof fn State.parts_have_their_shares(self, all: [Assembly], full: Draft) {
+  require every assembly in all { @is_whole(assembly) and planner.is_served(assembly, full) }
+  require every key: PartKey {
+    if @parts.row(key) is not none {
+      any assembly in all { assembly.name == key.0 }
+    }
+  }
+
+  claim every key: PartKey {
+    if @parts.row(key) is some(part) {
+      planner.has_its_share(Member { name: name_of(key), part }, full)
+    }
+  }
+}
+
 // Restates the planner's claim about turns in terms of the saved parts and dates.
 proof fn State.turns_follow_dates(
   self,
@@ -178,10 +230,7 @@ proof fn State.turns_follow_dates(
   }
 
   require any assembly in all { assembly.name == key.0 }
-  claim if @parts.row(key) is some(part) {
-    planner.has_every_copy(Member { name: name_of(key), part }, bed.pieces)
-      or @is_shut_out(part.design, @saved_due(key.0), bed)
-  }
+  claim @is_fair_to(key, bed)
 
   part = @parts.row(key) else return
   assembly = all.first_where(each => each.name == key.0) else return

@@ -67,16 +67,6 @@ pub fn fill(edit draft: Draft, assemblies: [Assembly]) {
   }
 }
 
-fn earliest_first(assemblies: [Assembly]) -> List<List<Assembly>> {
-  claim are_groups_of(result, assemblies)
-  claim if not assemblies.is_empty() and every assembly in assemblies { assembly.due is none } {
-    result.size == 1 and result[0] == assemblies
-  }
-
-  groups = assemblies.group_by(assembly => assembly.rank())
-  groups.keys().sorted().map(rank => groups[rank])
-}
-
 // First it adds each assembly whose waiting copies can all go on the bed, since that completes it.
 // Then it fills what's left with single copies. Both passes begin with the assembly that has the
 // least printing left.
@@ -115,6 +105,8 @@ fn add_group(edit draft: Draft, assemblies: [Assembly]) {
     copies_to_go(assembly) == 0 or queue.has(waiting_parts(assembly))
   }
 }
+
+// ## The first pass: whole assemblies
 
 // Returns the assemblies that it left out.
 fn add_whole_assemblies(edit draft: Draft, queue: [Assembly]) -> List<Assembly> {
@@ -164,91 +156,6 @@ fn add_whole_assemblies(edit draft: Draft, queue: [Assembly]) -> List<Assembly> 
   incomplete
 }
 
-fn add_single_copies(edit draft: Draft, queue: [Assembly]) {
-  claim is_built_on(draft, old draft)
-  claim every piece in added_to(old draft, draft) { is_wanted(piece, queue) }
-  claim every assembly in queue { is_served(assembly, draft) }
-
-  for assembly in queue { add_what_fits(edit draft, assembly) }
-}
-
-fn add_what_fits(edit draft: Draft, assembly: Assembly) {
-  claim is_built_on(draft, old draft)
-  claim every piece in added_to(old draft, draft) { is_wanted_by(piece, assembly) }
-  claim is_served(assembly, draft)
-
-  // A long print may not fit in the next bed's time, so it goes ahead of the short ones.
-  members = assembly.members.sorted_by(member => -member.part.design.minutes)
-  for done, member in members {
-    invariant every earlier in members[..done] { has_its_share(earlier, draft) }
-
-    add_share(edit draft, member)
-  }
-}
-
-// Adds as many copies as fit, each at its snuggest. That mixes the ways round, which often fits
-// more than plain rows. But if it gives the first part on the plate fewer, that part gets the rows.
-fn add_share(edit draft: Draft, member: Member) {
-  claim is_built_on(draft, old draft)
-  claim every piece in added_to(old draft, draft) { piece.is_new_copy_of(member) }
-  claim has_its_share(member, draft)
-
-  was_empty = draft.pieces.is_empty()
-  if add_waiting_copies(edit draft, member, :snug) { return }
-  if not was_empty or draft.pieces.is_empty() { return }
-
-  rows = packing.fullest_rows(member.part.design.footprint, draft.setup.plate)
-  if draft.pieces.size >= rows.count { return }
-
-  // The rows are no better if it was the time or the limit on pieces that ran out.
-  var in_rows = Draft(draft.setup, draft.start, draft.unload)
-  _ = add_waiting_copies(edit in_rows, member, rows.turning)
-  if in_rows.pieces.size > draft.pieces.size { draft = in_rows }
-}
-
-// Returns the assemblies that have copies waiting, with only those parts, largest first.
-fn nearest_first(assemblies: [Assembly]) -> List<Assembly> {
-  claim every entry in result {
-    any assembly in assemblies { entry == waiting_parts(assembly) }
-  }
-
-  claim every assembly in assemblies {
-    waiting_parts(assembly).members.is_empty() or result.has(waiting_parts(assembly))
-  }
-
-  claim is_nearest_first(result)
-  claim result.sum(entry => copies_to_go(entry))
-    == assemblies.sum(assembly => copies_to_go(assembly))
-
-  var queue = assemblies.map(assembly => waiting_parts(assembly))
-  queue.retain(assembly => not assembly.members.is_empty())
-  queue.sort_by(assembly => (waiting_minutes(assembly), oldest_design(assembly)))
-  queue
-}
-
-fn waiting_parts(assembly: Assembly) -> Assembly {
-  claim never panics
-  claim every member in result.members { assembly.members.has(member) }
-  claim every member in assembly.members { member.part.waiting == 0 or result.members.has(member) }
-  claim every member in result.members { member.part.waiting > 0 }
-  claim copies_to_go(result) == copies_to_go(assembly)
-    and minutes_to_go(result) == minutes_to_go(assembly)
-
-  var members = assembly.members.filter(member => member.part.waiting > 0)
-  members.sort_by(member => -member.part.design.footprint.area())
-  Assembly { name: assembly.name, members, due: assembly.due }
-}
-
-fn waiting_copies(assembly: Assembly) -> Int { assembly.members.sum(member => member.part.waiting) }
-
-fn waiting_minutes(assembly: Assembly) -> Int {
-  assembly.members.sum(member => member.part.waiting * member.part.design.minutes)
-}
-
-fn oldest_design(assembly: Assembly) -> Int {
-  assembly.members.map(member => Int(member.part.design_id)).min() else panic("it has a part")
-}
-
 // Whether only a lack of room could keep the assembly off the bed.
 fn is_worth_packing(draft: Draft, assembly: Assembly) -> Bool {
   assembly.members.all(member => member.part.design.material == draft.setup.material)
@@ -287,14 +194,61 @@ fn with_all_turned(draft: Draft, assembly: Assembly, turning: Turning) -> Draft?
   for done, member in assembly.members {
     invariant every earlier in assembly.members[..done] { has_every_copy(earlier, trial.pieces) }
 
-    if not add_waiting_copies(edit trial, member, turning) { return none }
+    if not add_part(edit trial, member, turning) { return none }
   }
 
   trial
 }
 
-// Adds as many as fit, and returns whether they all did.
-fn add_waiting_copies(edit draft: Draft, member: Member, turning: Turning) -> Bool {
+// ## The second pass: single copies
+
+// Each part in turn gets as many copies as still fit.
+fn add_single_copies(edit draft: Draft, queue: [Assembly]) {
+  claim is_built_on(draft, old draft)
+  claim every piece in added_to(old draft, draft) { is_wanted(piece, queue) }
+  claim every assembly in queue { is_served(assembly, draft) }
+
+  for assembly in queue { add_each_part(edit draft, assembly) }
+}
+
+fn add_each_part(edit draft: Draft, assembly: Assembly) {
+  claim is_built_on(draft, old draft)
+  claim every piece in added_to(old draft, draft) { is_wanted_by(piece, assembly) }
+  claim is_served(assembly, draft)
+
+  members = longest_first(assembly.members)
+  for done, member in members {
+    invariant every earlier in members[..done] { has_its_share(earlier, draft) }
+
+    if draft.pieces.is_empty() {
+      add_part_to_empty_plate(edit draft, member)
+    } else {
+      _ = add_part(edit draft, member, :snug)
+    }
+  }
+}
+
+// Putting each copy at its snuggest mixes the ways round, which often fits more than plain rows.
+// But if it fits fewer, the part gets the rows.
+fn add_part_to_empty_plate(edit draft: Draft, member: Member) {
+  require draft.pieces.is_empty()
+  claim is_built_on(draft, old draft)
+  claim every piece in added_to(old draft, draft) { piece.is_new_copy_of(member) }
+  claim has_its_share(member, draft)
+
+  _ = add_part(edit draft, member, :snug)
+  rows = packing.fullest_rows(member.part.design.footprint, draft.setup.plate)
+  if 0 < draft.pieces.size < min(rows.count, member.part.waiting) {
+    var in_rows = Draft(draft.setup, draft.start, draft.unload)
+    _ = add_part(edit in_rows, member, rows.turning)
+
+    // The rows are no better if it was the time or the limit on pieces that ran out.
+    if in_rows.pieces.size > draft.pieces.size { draft = in_rows }
+  }
+}
+
+// Adds as many of the part's waiting copies as fit, and returns whether they all did.
+fn add_part(edit draft: Draft, member: Member, turning: Turning) -> Bool {
   claim is_built_on(draft, old draft)
   claim every piece in added_to(old draft, draft) { piece.is_new_copy_of(member) }
   claim if result {
@@ -317,6 +271,72 @@ fn add_waiting_copies(edit draft: Draft, member: Member, turning: Turning) -> Bo
   }
 
   true
+}
+
+// ## What goes first
+
+// The order of the groups.
+fn earliest_first(assemblies: [Assembly]) -> List<List<Assembly>> {
+  claim are_groups_of(result, assemblies)
+  claim if not assemblies.is_empty() and every assembly in assemblies { assembly.due is none } {
+    result.size == 1 and result[0] == assemblies
+  }
+
+  groups = assemblies.group_by(assembly => assembly.rank())
+  groups.keys().sorted().map(rank => groups[rank])
+}
+
+// The order of a group's assemblies. Returns those that have copies waiting, with only those parts.
+fn nearest_first(assemblies: [Assembly]) -> List<Assembly> {
+  claim every entry in result {
+    any assembly in assemblies { entry == waiting_parts(assembly) }
+  }
+
+  claim every assembly in assemblies {
+    waiting_parts(assembly).members.is_empty() or result.has(waiting_parts(assembly))
+  }
+
+  claim is_nearest_first(result)
+  claim result.sum(entry => copies_to_go(entry))
+    == assemblies.sum(assembly => copies_to_go(assembly))
+
+  var queue = assemblies.map(assembly => waiting_parts(assembly))
+  queue.retain(assembly => not assembly.members.is_empty())
+  queue.sort_by(assembly => (waiting_minutes(assembly), oldest_design(assembly)))
+  queue
+}
+
+// The order in which a whole assembly is packed. Returns it with its waiting parts, largest first.
+fn waiting_parts(assembly: Assembly) -> Assembly {
+  claim never panics
+  claim every member in result.members { assembly.members.has(member) }
+  claim every member in assembly.members { member.part.waiting == 0 or result.members.has(member) }
+  claim every member in result.members { member.part.waiting > 0 }
+  claim copies_to_go(result) == copies_to_go(assembly)
+    and minutes_to_go(result) == minutes_to_go(assembly)
+
+  var members = assembly.members.filter(member => member.part.waiting > 0)
+  members.sort_by(member => -member.part.design.footprint.area())
+  Assembly { name: assembly.name, members, due: assembly.due }
+}
+
+// The order of an assembly's single copies. A long print may not fit in the next bed's time, so it
+// goes ahead of the short ones. The name settles any tie, so no earlier sort matters.
+fn longest_first(members: [Member]) -> List<Member> {
+  members.sorted_by(member => {
+    design = member.part.design
+    (-design.minutes, -design.footprint.area(), member.name.part[..])
+  })
+}
+
+fn waiting_copies(assembly: Assembly) -> Int { assembly.members.sum(member => member.part.waiting) }
+
+fn waiting_minutes(assembly: Assembly) -> Int {
+  assembly.members.sum(member => member.part.waiting * member.part.design.minutes)
+}
+
+fn oldest_design(assembly: Assembly) -> Int {
+  assembly.members.map(member => Int(member.part.design_id)).min() else panic("it has a part")
 }
 
 // ## The terms that the claims are stated in

@@ -8,6 +8,7 @@ import ./packing { Turning }
 
 // Every other change waits while a bed is planned. So once this many of a group's copies have been
 // packed in vain, its other assemblies are left to the second pass. A club never comes near it.
+// It has to be at least `promised_copies`.
 const max_wasted_copies = 50_000
 
 // Serves the assemblies in groups that share a date, earliest first, and the undated ones last.
@@ -19,15 +20,10 @@ pub fn fill(edit draft: Draft, assemblies: [Assembly]) {
   claim every assembly in assemblies { is_served(assembly, draft) }
   claim every assembly in assemblies { had_its_turn(assembly, assemblies, old draft, draft) }
 
-  // If an assembly of the first group would fit whole by itself, the bed completes it, or one of
-  // that group that's no further from done.
-  claim if assemblies.sum(assembly => copies_to_go(assembly)) < 50_000 {
-    every assembly in assemblies {
-      if (every other in assemblies { is_no_later(assembly.due, other.due) })
-          and copies_to_go(assembly) > 0
-          and with_all_of(old draft, waiting_parts(assembly)) is not none {
-        completes_one(draft.pieces, group_of(assembly, assemblies), minutes_to_go(assembly))
-      }
+  // The first group gets the promise about whole assemblies.
+  claim every assembly in assemblies {
+    if is_due_first(assembly, assemblies) {
+      favors_whole_assemblies(old draft, draft, group_of(assembly, assemblies))
     }
   }
 
@@ -40,14 +36,7 @@ pub fn fill(edit draft: Draft, assemblies: [Assembly]) {
       every assembly in groups[i] { had_its_turn(assembly, assemblies, old draft, draft) }
     }
 
-    invariant if done > 0 and groups[0].sum(assembly => copies_to_go(assembly)) < 50_000 {
-      every assembly in groups[0] {
-        if copies_to_go(assembly) > 0
-            and with_all_of(old draft, waiting_parts(assembly)) is not none {
-          completes_one(draft.pieces, groups[0], minutes_to_go(assembly))
-        }
-      }
-    }
+    invariant if done > 0 { favors_whole_assemblies(old draft, draft, groups[0]) }
 
     add_group(edit draft, group)
     prove every assembly in group { is_turn_of(assembly, assemblies, old draft, draft) } by {
@@ -56,11 +45,8 @@ pub fn fill(edit draft: Draft, assemblies: [Assembly]) {
   }
 
   prove every assembly in assemblies {
-    if every other in assemblies { is_no_later(assembly.due, other.due) } {
-      groups.size > 0
-        and groups[0] == group_of(assembly, assemblies)
-        and groups[0].has(assembly)
-        and groups[0].sum(each => copies_to_go(each)) <= assemblies.sum(each => copies_to_go(each))
+    if is_due_first(assembly, assemblies) {
+      groups.size > 0 and groups[0] == group_of(assembly, assemblies)
     }
   } by {
     earliest_is_first(assembly, assemblies, groups)
@@ -76,17 +62,7 @@ fn add_group(edit draft: Draft, assemblies: [Assembly]) {
 
   // A copy is left waiting only if the bed couldn't take it.
   claim every assembly in assemblies { is_served(assembly, draft) }
-
-  // If an assembly would fit whole by itself, the bed completes it, or one that's no further from
-  // done.
-  claim if assemblies.sum(assembly => copies_to_go(assembly)) < 50_000 {
-    every assembly in assemblies {
-      if copies_to_go(assembly) > 0
-          and with_all_of(old draft, waiting_parts(assembly)) is not none {
-        completes_one(draft.pieces, assemblies, minutes_to_go(assembly))
-      }
-    }
-  }
+  claim favors_whole_assemblies(old draft, draft, assemblies)
 
   queue = nearest_first(assemblies)
   incomplete = add_whole_assemblies(edit draft, queue)
@@ -378,6 +354,10 @@ pub spec fn is_served(assembly: Assembly, draft: Draft) -> Bool {
   every member in assembly.members { has_its_share(member, draft) }
 }
 
+spec fn is_due_first(assembly: Assembly, assemblies: [Assembly]) -> Bool {
+  every other in assemblies { is_no_later(assembly.due, other.due) }
+}
+
 spec fn group_of(assembly: Assembly, assemblies: [Assembly]) -> [Assembly] {
   assemblies.filter(other => other.due == assembly.due)
 }
@@ -434,6 +414,22 @@ pub spec fn copies_to_go(assembly: Assembly) -> Int {
 
 pub spec fn minutes_to_go(assembly: Assembly) -> Int {
   assembly.members.sum(member => member.part.waiting * member.part.design.minutes)
+}
+
+// The promise below is for a group with fewer waiting copies than this, since such a group can't
+// use up `max_wasted_copies`. They're two constants so that lowering that one fails the proof, and
+// doesn't quietly shrink the promise.
+const promised_copies = 50_000
+
+// The promise about whole assemblies. If one of the group would fit whole by itself at the start,
+// then the bed ends up completing it, or another of the group that's no further from done.
+spec fn favors_whole_assemblies(start: Draft, end: Draft, group: [Assembly]) -> Bool {
+  if group.sum(assembly => copies_to_go(assembly)) >= promised_copies { return true }
+  every assembly in group {
+    if copies_to_go(assembly) > 0 and with_all_of(start, waiting_parts(assembly)) is not none {
+      completes_one(end.pieces, group, minutes_to_go(assembly))
+    }
+  }
 }
 
 // Whether the pieces complete an assembly that had no more than these minutes of printing left.

@@ -55,9 +55,8 @@ proof fn turn_comes(
 
 proof fn earliest_is_first(assembly: Assembly, assemblies: [Assembly], groups: [List<Assembly>]) {
   require are_groups_of(groups, assemblies), assemblies.has(assembly)
-  require every other in assemblies { is_no_later(assembly.due, other.due) }
+  require is_due_first(assembly, assemblies)
   claim groups.size > 0 and groups[0].has(assembly) and groups[0] == group_of(assembly, assemblies)
-  claim groups[0].sum(each => copies_to_go(each)) <= assemblies.sum(each => copies_to_go(each))
 
   prove assemblies.has(groups[0][0])
 }

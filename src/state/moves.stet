@@ -16,7 +16,7 @@ pub fn State.move_part(edit self, from: PartName, to: PartName) -> Part {
   // Nothing has to be printed again: no good copy is lost, and no piece stops counting.
   claim every key: PartKey {
     if (old @parts).row(key) is some(was) {
-      any now: PartKey { @parts.row(now) == was }
+      any later_key: PartKey { @parts.row(later_key) == was }
     }
   }
 

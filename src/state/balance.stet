@@ -103,17 +103,30 @@ proof fn move_keeps_balance(before: State, after: State, from: PartName, to: Par
   prove every name: PartName {
     every id: DesignId {
       after.on_beds(name, id)
-        == if id == moved and name == from {
-          0
-        } else if id == moved and name == to {
-          before.on_beds(to, id) + before.on_beds(from, id)
-        } else {
-          before.on_beds(name, id)
-        }
+        == count_after_move(moved, from, to, name, id, under => before.on_beds(under, id))
     }
   } by {
     before.on_beds_is_total(name, id)
     renaming_carries_over(before.beds.contents(), after.beds.contents(), moved, from, to, name, id)
+  }
+}
+
+// The number of pieces of design `id` under this name, once design `moved` has changed its name.
+// `count_before` gives how many of them there were under any name.
+spec fn count_after_move(
+  moved: DesignId,
+  from: PartName,
+  to: PartName,
+  name: PartName,
+  id: DesignId,
+  count_before: fn(PartName) -> Int,
+) -> Int {
+  if id == moved and name == from {
+    0
+  } else if id == moved and name == to {
+    count_before(to) + count_before(from)
+  } else {
+    count_before(name)
   }
 }
 
@@ -145,13 +158,7 @@ proof fn renaming_carries_over(
   }
 
   claim total_on(after, name, id)
-    == if id == moved and name == from {
-      0
-    } else if id == moved and name == to {
-      total_on(before, to, id) + total_on(before, from, id)
-    } else {
-      total_on(before, name, id)
-    }
+    == count_after_move(moved, from, to, name, id, under => total_on(before, under, id))
 
   decreases before.size()
 
@@ -164,13 +171,7 @@ proof fn renaming_carries_over(
   was = before.get(printer) else return
   bed = after.get(printer) else return
   prove bed.tally(name, id, none)
-    == if id == moved and name == from {
-      0
-    } else if id == moved and name == to {
-      was.tally(to, id, none) + was.tally(from, id, none)
-    } else {
-      was.tally(name, id, none)
-    }
+    == count_after_move(moved, from, to, name, id, under => was.tally(under, id, none))
 
   renaming_carries_over(before.without(printer), after.without(printer), moved, from, to, name, id)
 }

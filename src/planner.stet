@@ -179,15 +179,15 @@ fn with_all_turned(draft: Draft, assembly: Assembly, turning: Turning) -> Draft?
 // ## The second pass: single copies
 
 // Each part in turn gets as many copies as still fit.
-fn add_single_copies(edit draft: Draft, queue: [Assembly]) {
+fn add_single_copies(edit draft: Draft, take queue: List<Assembly>) {
   claim is_built_on(draft, old draft)
   claim every piece in added_to(old draft, draft) { is_wanted(piece, queue) }
   claim every assembly in queue { is_served(assembly, draft) }
 
-  for assembly in queue { add_each_part(edit draft, assembly) }
+  for assembly in take queue { add_each_part(edit draft, assembly) }
 }
 
-fn add_each_part(edit draft: Draft, assembly: Assembly) {
+fn add_each_part(edit draft: Draft, take assembly: Assembly) {
   claim is_built_on(draft, old draft)
   claim every piece in added_to(old draft, draft) { is_wanted_by(piece, assembly) }
   claim is_served(assembly, draft)
@@ -298,11 +298,13 @@ fn waiting_parts(assembly: Assembly) -> Assembly {
 
 // The order of an assembly's single copies. A long print may not fit in the next bed's time, so it
 // goes ahead of the short ones. The name settles any tie, so no earlier sort matters.
-fn longest_first(members: [Member]) -> List<Member> {
-  members.sorted_by(member => {
+fn longest_first(take members: List<Member>) -> List<Member> {
+  members.sort_by(member => {
     design = member.part.design
     (-design.minutes, -design.footprint.area(), member.name.part[..])
   })
+
+  members
 }
 
 fn waiting_copies(assembly: Assembly) -> Int { assembly.members.sum(member => member.part.waiting) }

@@ -54,11 +54,10 @@ None.
 - An assembly is the parts submitted so far, so submit them all before trusting READY.
 - Assemblies share no parts. A bracket that two of them use is submitted under each, and a spare of
   one doesn't count for the other.
-- ORDER can't go below the copies that are good or printing.
 - A piece can be acknowledged before its bed is due to finish. Acknowledging the last one tells the
   spool that the plate is clear.
-- A verdict is final. The same one can be sent again until the printer gets its next bed. To undo a
-  mistaken GOOD, use SCRAP. Nothing undoes a FAILED or a SCRAP.
+- The same verdict can be sent again until the printer gets its next bed. To undo a mistaken GOOD,
+  use SCRAP. Nothing undoes a FAILED or a SCRAP.
 - REVISE and SCRAP act each time that they're sent, so a REVISE supersedes even if its numbers are
   the same.
 - A piece whose part was revised or removed is marked `superseded=yes`, and still has to be
@@ -84,6 +83,3 @@ None.
   bytes. There are no quotas, so one account can take every visit or connection.
 - A connection that's silent for 30 minutes is closed. When the server closes one, for silence or to
   shut down, an unfinished line is dropped with no reply.
-- Data that's damaged from outside gets no guard beyond the store's own. A file that was cut short
-  can open with changes missing, and a backup that's copied over a running server's data can lose
-  what the server confirms next.

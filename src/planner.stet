@@ -141,7 +141,7 @@ fn is_worth_packing(draft: Draft, assembly: Assembly) -> Bool {
 
 // Returns the draft with all of an assembly's waiting copies added, or none if one doesn't fit.
 fn with_all_of(draft: Draft, assembly: Assembly) -> Draft? {
-  // The claim on `add_group` asks this function what fits, so it mustn't turn everything down.
+  // `favors_whole_assemblies` asks this function what fits, so it mustn't turn everything down.
   claim if needs_one_that_fits(assembly, draft) { result is not none }
 
   // A snug fit for one piece can spoil the rows that would have held them all.
